@@ -1,0 +1,15 @@
+# Notes
+
+## Open questions about the spec
+- **Does an approval change the register?** It doesn't: the spec only says that the command reports. So "taken together" means the requests in one file. Two files that are checked separately can each be given the same spare copy. Keep every approved request at the top of the file until the register has been rebuilt without those copies.
+- **Can a library count for two copies of a volume?** No. The spec stores sets of owners, so each owner is one copy, however often it's listed. That can only refuse too much.
+- **Where does a volume's minimum come from?** From one minimum for the whole consortium, which has to be given, and from promises that raise it for some volumes. Where several apply, the highest wins.
+- **Whose runs have gaps?** Either the consortium's or one library's. A run is one title's volumes, which are numbered with whole numbers.
+
+## Rules that must always hold
+1. The approved withdrawals, taken together, never leave a volume below its minimum. A volume that's already below it loses nothing.
+2. Earlier requests get priority: a request is only refused for lack of copies if those approved before it have used up the spare ones.
+3. Every owner list reads back exactly.
+4. Rebuilding an owner list never follows more links than the chosen depth limit.
+5. No volume is given a lower minimum than was promised for it.
+6. A damaged register is refused, and a build that fails leaves the old register as it was.
