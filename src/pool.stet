@@ -1,0 +1,70 @@
+// Keeps each distinct set of owners once while a register is built, and numbers the sets from 0.
+
+import splitmix
+import ./owners { Library }
+
+pub type SetNumber = u32
+
+pub type Pool {
+  members: List<Library> = [],  // Each set's owners, one set after another.
+  starts: List<Size> = [0],     // Where each set starts in `members`, and where the last one ends.
+
+  // A hash table with linear probing, which is at most half full. A slot is 0 if it's free, and
+  // otherwise has a set's tag in its top half, and the set's number plus 1 in its bottom half.
+  slots: List<u64> = [0, 0],
+}
+
+pub fn Pool.new() -> Pool { Pool {} }
+
+pub fn Pool.size(self) -> Size { @starts.size - 1 }
+
+pub inline fn Pool.owners(self, set: Size) -> [Library] { @members[@starts[set]..@starts[set + 1]] }
+
+// Returns the number of the set with these owners, after adding it if it's new.
+pub fn Pool.add(edit self, list: [Library]) -> SetNumber {
+  tag = tag_of(list)
+  if @find(tag, set => @owners(set) == list) is some(known) { return known }
+
+  set = SetNumber(@size())
+  @members.extend(list)
+  @starts.push(@members.size)
+  if 2 * @size() > @slots.size {
+    var larger = List.filled(2 * @slots.size, u64(0))
+    for slot in @slots {
+      if slot != 0 { place(edit larger, slot) }
+    }
+
+    @slots = larger
+  }
+
+  place(edit @slots, (u64(tag) << 32) | u64(set + 1))
+  set
+}
+
+inline fn Pool.find(self, tag: u32, is_wanted: fn(SetNumber) -> Bool) -> SetNumber? {
+  mask = @slots.size - 1
+  var at = Int(tag) & mask
+  while @slots[at] != 0 {
+    set = u32.wrap(@slots[at]) - 1
+    if @slots[at] >> 32 == u64(tag) and is_wanted(set) { return set }
+    at = (at + 1) & mask
+  }
+
+  none
+}
+
+fn place(edit slots: [u64], slot: u64) {
+  mask = slots.size - 1
+  var at = Int(slot >> 32) & mask
+  while slots[at] != 0 { at = (at + 1) & mask }
+  slots[at] = slot
+}
+
+// A set's tag is the sum of its owners' tags, so taking one owner out is a subtraction.
+fn tag_of(list: [Library]) -> u32 {
+  var tag = u32(0)
+  for library in list { tag = tag +% library_tag(library) }
+  tag
+}
+
+fn library_tag(library: Library) -> u32 { u32.wrap(splitmix.mix(u64(library) + 1)) }
