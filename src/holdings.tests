@@ -1,0 +1,57 @@
+fn from_lines(lines: [Str]) -> Holdings {
+  var reader = Reader.new()
+  for line in lines { reader.add_line(line) }
+  reader.finish()
+}
+
+fn described(holdings: Holdings) -> List<Text> {
+  holdings.titles.flat_map(title => title.volumes.map(volume => {
+    names = holdings.sets.owners(volume.set).map(owner => holdings.libraries[owner].utf8_lossy())
+    "{title.name.utf8_lossy()} {volume.number}: set {volume.set} = {names.join("+")}"
+  }))
+}
+
+test "volumes with the same owners share a set, however they were listed" {
+  holdings = from_lines([
+    "Nature\t10\tYale, Brown",
+    "Cell\t1\tYale",
+    "Nature\t9\tYale",
+    " Nature \t 09 \tBrown,Yale,Brown",
+    "Nature\t11\t",
+    "Nature\t12\tYale",
+  ])
+
+  expect described(holdings) == [
+    "Cell 1: set 0 = Yale",
+    "Nature 9: set 1 = Brown+Yale",
+    "Nature 10: set 1 = Brown+Yale",
+    "Nature 11: set 2 = ",
+    "Nature 12: set 0 = Yale",
+  ]
+
+  expect holdings.sets.size() == 3
+}
+
+fn reason_for(line: [u8]) -> Text {
+  var reader = Reader.new()
+  reader.add_line(line) catch e { return e.reason }
+  "accepted"
+}
+
+test "a bad line is refused with its reason" {
+  expect reason_for(each("Cell\t1", "Cell\t1\tYale\tBrown"))
+    == "expected three fields with tabs between them: title, volume and owners"
+  expect reason_for("Cell\t{each("", "-1", "+1", "1a", "4294967296")}\tYale")
+    == "the volume has to be a whole number from 0 to 4294967295"
+  expect reason_for("Cell\t4294967295\tYale") == "accepted"
+  expect reason_for("\t1\tYale") == "the title is empty"
+  expect reason_for("Cell\t1\tYale,") == "the library's name is empty"
+  expect reason_for("Ce\u{1b}ll\t1\tYale") == "the title has a control character"
+  expect reason_for(concat([[0xff], "\t1\tYale"])) == "the title isn't UTF-8"
+}
+
+test "one library can't count twice under two spellings" {
+  expect reason_for("Cell\t1\tYale,YALE")
+    == "\"YALE\" and \"Yale\" look like one library, so spell them alike"
+  expect reason_for("Cell\t1\tQu\u{e9}bec,Que\u{301}bec").contains("look like one library")
+}
