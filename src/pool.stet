@@ -41,6 +41,15 @@ pub fn Pool.add(edit self, list: [Library]) -> SetNumber {
   set
 }
 
+// Calls `visit` with each set that seems to be this one less a single owner. It goes by tags alone,
+// so a few of them are unrelated.
+pub inline fn Pool.each_with_one_less(self, set: Size, visit: fn(SetNumber)) {
+  tag = tag_of(@owners(set))
+  for library in @owners(set) {
+    if @find(tag -% library_tag(library), _ => true) is some(smaller) { visit(smaller) }
+  }
+}
+
 inline fn Pool.find(self, tag: u32, is_wanted: fn(SetNumber) -> Bool) -> SetNumber? {
   mask = @slots.size - 1
   var at = Int(tag) & mask
