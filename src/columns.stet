@@ -102,3 +102,14 @@ pub inline fn Column.span(self, index: Int) -> (Size, Size) {
   if start > end { fail Damaged {} }
   (start, end)
 }
+
+// Returns the first index in `start..end` that isn't before what's wanted, or else `end`.
+pub inline fn search(start: Size, end: Size, is_before: fn(Size) -> Bool fails Damaged) -> Size {
+  var low = start, high = end
+  while low < high {
+    middle = low + (high - low) / 2
+    if is_before(middle) { low = middle + 1 } else { high = middle }
+  }
+
+  low
+}
