@@ -1,11 +1,4 @@
-fn holdings_of(lines: [Str]) -> Holdings {
-  var reader = holdings.Reader.new()
-  for line in lines {
-    reader.add_line(line) catch _ { panic("the test has a bad line") }
-  }
-
-  reader.finish()
-}
+import ./samples { holdings_of }
 
 test "neighboring volumes are paired, unless they have too little in common" {
   expect in_same_run(holdings_of([

@@ -1,0 +1,60 @@
+// Turns holdings and promises into a register, and reads all of it back before anyone can save it.
+
+import parallel
+import ./holdings { Holdings }
+import ./promises { Promises }
+import ./register { Register }
+import ./similar
+import ./tree
+
+pub fn build(holdings: Holdings, promises: Promises, depth_limit: u32) -> List<u8> {
+  claim reads_back(result, holdings, promises, depth_limit)
+
+  sizes = List.filled_by(holdings.sets.size(), set => u32(holdings.sets.owners(set).size))
+  nodes = tree.span(sizes, similar.pairs(holdings), depth_limit)
+  file = register.encode(holdings, promises, nodes, depth_limit)
+  if not reads_back(file, holdings, promises, depth_limit) {
+    panic("the new register doesn't read back as it was written")
+  }
+
+  file
+}
+
+fn reads_back(file: [u8], holdings: Holdings, promises: Promises, depth_limit: u32) -> Bool {
+  {
+    stored = register.open(file)
+    stored.sets.depth_limit == depth_limit
+      and has_names(stored, holdings)
+      and has_volumes(stored, holdings, promises)
+  } catch _ {
+    false
+  }
+}
+
+fn has_names(stored: Register, holdings: Holdings) -> Bool {
+  List.filled_by(stored.libraries.size(), i => stored.libraries.at(i))
+      == holdings.libraries.map(name => name[..])
+    and List.filled_by(stored.titles.size(), i => stored.titles.at(i))
+      == holdings.titles.map(title => title.name[..])
+}
+
+fn has_volumes(stored: Register, holdings: Holdings, promises: Promises) -> Bool {
+  // Each set has to have one number in the file, and then it only needs to be rebuilt once.
+  var stored_sets = List<Size?>.filled(holdings.sets.size(), none)
+  for index, title in holdings.titles {
+    (entries, minimums) = (stored.run(index), promises.minimums(holdings.titles, index))
+    if entries.size != title.volumes.size { return false }
+    for i, volume in title.volumes {
+      entry = entries[i]
+      if entry.number != volume.number or entry.minimum != minimums[i] { return false }
+      if stored_sets[volume.set] is some(set) and set != entry.set { return false }
+      stored_sets[volume.set] = entry.set
+    }
+  }
+
+  matches = parallel.filled_by(stored_sets.size, set => {
+    stored_sets[set] is some(number) and stored.sets.owners(number) == holdings.sets.owners(set)
+  })
+
+  matches.all(is_match => is_match)
+}

@@ -1,0 +1,38 @@
+import ./samples { register_of }
+
+fn sample() -> List<u8> {
+  register_of(
+    [
+      "Cell\t2\tA,B", "Cell\t3\tA,B,C", "Cell\t4\tA,B", "Cell\t9\t", "Mind\t0\tC",
+      "Mind\t4294967295\tC",
+    ],
+    ["Cell\t4-8\t3"],
+  )
+}
+
+test "a volume is found with its owners and its minimum" {
+  file = sample()
+  stored = open(file)
+  expect stored.run(0).map(entry => (entry.number, entry.minimum))
+    == [(2, 1), (3, 1), (4, 3), (9, 1)]
+  expect stored.run(0).map(entry => stored.sets.owners(entry.set))
+    == [[0, 1], [0, 1, 2], [0, 1], []]
+  for title in 0..2 {
+    for number in [u32(0), 1, 2, 3, 4, 5, 8, 9, 10, 4294967294, 4294967295] {
+      listed = stored.run(title).filter(entry => entry.number == number)
+      expect stored.find(title, number) == listed.first()
+    }
+  }
+}
+
+test "a register with any bit flipped, or cut short anywhere, is refused" {
+  file = sample()
+  for at in 0..file.size {
+    expect open(file[..at]) fails _
+    for bit in 0..8 {
+      var flipped = copy file
+      flipped[at] ^= u8(1) << bit
+      expect open(flipped) fails _
+    }
+  }
+}

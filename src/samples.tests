@@ -1,0 +1,25 @@
+// Helpers for tests that need holdings or a whole register.
+
+import ./build
+import ./holdings { Holdings }
+import ./promises { Promises }
+
+pub fn holdings_of(lines: [Str]) -> Holdings {
+  var reader = holdings.Reader.new()
+  for line in lines {
+    reader.add_line(line) catch e { panic("a test's holdings: {e.reason}") }
+  }
+
+  reader.finish()
+}
+
+// The minimum is 1 wherever no promise raises it.
+pub fn register_of(lines: [Str], promise_lines: [Str] = []) -> List<u8> {
+  held = holdings_of(lines)
+  var promised = Promises.new(1)
+  for line in promise_lines {
+    promised.add_line(line, held.titles) catch e { panic("a test's promises: {e.reason}") }
+  }
+
+  build.build(held, promised, 8)
+}
