@@ -16,7 +16,9 @@ data Options { command: Command }
 
 type Command =
   | build(holdings: Inputs, BuildOptions)  // make a register from lines of TITLE, VOLUME and OWNERS
-  | dump(register: cli.File)               // print all the holdings
+  | who(register: cli.File, title: Text, volume: u32)  // list the libraries that hold a volume
+  | dump(register: cli.File)  // print all the holdings
+  | stats(register: cli.File)  // count what a register has
 
 data BuildOptions {
   out: cli.File,        // where to save the register
@@ -76,12 +78,24 @@ fn consult(file: cli.File, answer: fn(Register) -> u8 fails Damaged | Problem | 
   }
 }
 
+fn who(stored: Register, title: Str, volume: u32) -> u8 {
+  index = stored.titles.find(title) else return report(1, "the register has no title \"{title}\"")
+  entry = stored.find(index, volume) else return report(1, "\"{title}\" has no volume {volume}")
+  io.with_stdout(print => print(reports.holders(stored, entry)))
+  0
+}
+
 fn run(command: Command) -> u8 {
   match command {
     :build(inputs, options) => {
       build_register(inputs, options)
       0
     }
+    :who(file, title, volume) => consult(file, stored => who(stored, title, volume))
+    :stats(file) => consult(file, stored => {
+      io.with_stdout(print => print(reports.stats(stored)))
+      0
+    })
     :dump(file) => consult(file, stored => {
       io.with_stdout(print => reports.dump(stored, print))
       0

@@ -32,6 +32,32 @@ test "the holdings read back" with scenarios {
   })
 }
 
+test "who lists a volume's owners" with scenarios {
+  with_register(() => {
+    expect run_command("who reg Cell 2")
+      == CommandResult { stdout: "4 copies, minimum 3\nBrown\nDuke\nRice\nYale\n" }
+    expect run_command("who reg Cell 6").stdout == "2 copies, minimum 2\nDuke\nYale\n"
+    expect run_command("who reg Cell 3").stdout == "1 copy, minimum 2 (below the minimum)\nDuke\n"
+    expect run_command("who reg Cell 7").stdout == "0 copies, minimum 2 (below the minimum)\n"
+    expect run_command("who reg Cell 4")
+      == CommandResult { exit_code: 1, stderr: "lastcopies: \"Cell\" has no volume 4\n" }
+    expect run_command("who reg Mind 1")
+      == CommandResult { exit_code: 1, stderr: "lastcopies: the register has no title \"Mind\"\n" }
+  })
+}
+
+test "stats shows what the tree saves" with scenarios {
+  with_register(() => {
+    // Four of the five sets are each one library more than another, and the fifth is empty.
+    counts = "libraries\t4\ntitles\t2\nvolumes\t6\nowner sets\t5\n"
+    expect run_command("stats reg")
+      == CommandResult { stdout: counts + "stored changes\t4\ndepth\t3\ndepth limit\t8\n" }
+    expect run_command("build held --minimum 2 --depth 0 -o reg") == CommandResult {}
+    expect run_command("stats reg").stdout
+      == counts + "stored changes\t10\ndepth\t0\ndepth limit\t0\n"
+  })
+}
+
 test "files from several libraries add up, whatever their line endings" with scenarios {
   with_register(() => {
     write_file("yale", "\u{feff}Cell\t1\tYale\r\n\r\nCell\t2\tYale")

@@ -1,7 +1,34 @@
 // What the commands print about a register.
 
 import io
-import ./register { Register }
+import ./register { Entry, Register }
+
+// Says how many copies of a volume there are, and then has a line for each owner.
+pub fn holders(stored: Register, entry: Entry) -> List<u8> {
+  libraries = stored.sets.owners(entry.set)
+  warning = if libraries.size < entry.minimum { " (below the minimum)" } else { "" }
+  var text =
+    concat(["{libraries.size.with_noun("copy", "copies")}, minimum {entry.minimum}{warning}\n"])
+  for library in libraries {
+    text.extend(stored.libraries.at(library))
+    text.push('\n')
+  }
+
+  text
+}
+
+pub fn stats(stored: Register) -> Text {
+  """
+    libraries\t{stored.libraries.size()}
+    titles\t{stored.titles.size()}
+    volumes\t{stored.volume_count()}
+    owner sets\t{stored.sets.size()}
+    stored changes\t{stored.sets.change_count()}
+    depth\t{stored.sets.depth()}
+    depth limit\t{stored.sets.depth_limit}
+
+    """
+}
 
 // Prints every volume as a line of holdings, so that a register can be built from the output.
 pub fn dump(stored: Register, print: fn([u8]) fails io.Error) {
