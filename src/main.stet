@@ -7,6 +7,7 @@ import ./build
 import ./columns { Damaged }
 import ./fields { BadLine }
 import ./holdings
+import ./owners { Library }
 import ./promises { Promises }
 import ./register { NotARegister, Register }
 import ./reports
@@ -17,6 +18,7 @@ data Options { command: Command }
 type Command =
   | build(holdings: Inputs, BuildOptions)  // make a register from lines of TITLE, VOLUME and OWNERS
   | who(register: cli.File, title: Text, volume: u32)  // list the libraries that hold a volume
+  | gaps(register: cli.File, GapOptions)  // list the volumes that are missing from each run
   | dump(register: cli.File)  // print all the holdings
   | stats(register: cli.File)  // count what a register has
 
@@ -27,10 +29,16 @@ data BuildOptions {
   depth: u32 = 8,       // the most links to follow to rebuild an owner list
 }
 
+data GapOptions {
+  title: Text?,    // look at just this title
+  library: Text?,  // look at this library's runs, and not the consortium's
+}
+
 type Inputs = List<cli.FileOrDash> where it.size > 0
 
 Options is cli.Cli { command as "COMMAND" }
 BuildOptions is cli.Cli { out as "-o --out" }
+GapOptions is cli.Cli
 
 // Why a command couldn't be carried out.
 data Problem { message: Text }
@@ -79,9 +87,24 @@ fn consult(file: cli.File, answer: fn(Register) -> u8 fails Damaged | Problem | 
 }
 
 fn who(stored: Register, title: Str, volume: u32) -> u8 {
-  index = stored.titles.find(title) else return report(1, "the register has no title \"{title}\"")
+  index = stored.titles.find(title) else return report_unknown("title", title)
   entry = stored.find(index, volume) else return report(1, "\"{title}\" has no volume {volume}")
   io.with_stdout(print => print(reports.holders(stored, entry)))
+  0
+}
+
+fn list_gaps(stored: Register, options: GapOptions) -> u8 {
+  var first_title: Size = 0, end_title = stored.titles.size(), library: Library? = none
+  if options.title is some(title) {
+    first_title = stored.titles.find(title) else return report_unknown("title", title)
+    end_title = first_title + 1
+  }
+
+  if options.library is some(name) {
+    library = stored.find_library(name) else return report_unknown("library", name)
+  }
+
+  io.with_stdout(print => reports.list_gaps(stored, first_title, end_title, library, print))
   0
 }
 
@@ -92,6 +115,7 @@ fn run(command: Command) -> u8 {
       0
     }
     :who(file, title, volume) => consult(file, stored => who(stored, title, volume))
+    :gaps(file, options) => consult(file, stored => list_gaps(stored, options))
     :stats(file) => consult(file, stored => {
       io.with_stdout(print => print(reports.stats(stored)))
       0
@@ -106,6 +130,8 @@ fn run(command: Command) -> u8 {
 fn report(exit_code: u8, message: Str) -> u8 {
   io.report(exit_code, "lastcopies: {system.unquoted_line(message)}")
 }
+
+fn report_unknown(what: Str, name: Str) -> u8 { report(1, "the register has no {what} \"{name}\"") }
 
 fn main() -> u8 {
   options = cli.read<Options>("lastcopies") catch e { return cli.report(e) }

@@ -46,6 +46,19 @@ test "who lists a volume's owners" with scenarios {
   })
 }
 
+test "gaps lists the broken runs" with scenarios {
+  with_register(() => {
+    expect run_command("gaps reg") == CommandResult { stdout: "Cell\t4-5,7\n" }
+    expect run_command("gaps reg --title Cell --library Yale").stdout == "Cell\t3-5\n"
+    expect run_command("gaps reg --library Brown") == CommandResult {}
+    expect run_command("gaps reg --title 'Nature Physics'") == CommandResult {}
+    expect run_command("gaps reg --title Mind")
+      == CommandResult { exit_code: 1, stderr: "lastcopies: the register has no title \"Mind\"\n" }
+    expect run_command("gaps reg --library MIT")
+      == CommandResult { exit_code: 1, stderr: "lastcopies: the register has no library \"MIT\"\n" }
+  })
+}
+
 test "stats shows what the tree saves" with scenarios {
   with_register(() => {
     // Four of the five sets are each one library more than another, and the fifth is empty.

@@ -18,6 +18,7 @@ import ./columns { Column, Damaged }
 import ./fields { VolumeNumber }
 import ./holdings { Holdings }
 import ./names { Names }
+import ./owners { Library }
 import ./promises { Promises }
 import ./set_table { SetTable }
 import ./tree { Node }
@@ -104,6 +105,10 @@ pub fn open(file: [u8]) -> Register {
 }
 
 pub fn Register.volume_count(self) -> Size { @set_numbers.size }
+
+pub fn Register.find_library(self, name: [u8]) -> Library? {
+  Library.of(try @libraries.find(name)) else fail Damaged {}
+}
 
 pub fn Register.find(self, title: Size, number: VolumeNumber) -> Entry? {
   claim never panics

@@ -1,6 +1,8 @@
 // What the commands print about a register.
 
 import io
+import ./gaps
+import ./owners { Library }
 import ./register { Entry, Register }
 
 // Says how many copies of a volume there are, and then has a line for each owner.
@@ -15,6 +17,24 @@ pub fn holders(stored: Register, entry: Entry) -> List<u8> {
   }
 
   text
+}
+
+// For each of these titles that has a gap, prints its name and its missing volumes, as in 4-5,9.
+pub fn list_gaps(
+  stored: Register,
+  first_title: Size,
+  end_title: Size,
+  library: Library?,
+  print: fn([u8]) fails io.Error,
+) {
+  var finder = gaps.Finder.new(stored, library)
+  for title in first_title..end_title {
+    ranges = finder.gaps(stored, title)
+      .map(gap => if gap.first == gap.last { "{gap.first}" } else { "{gap.first}-{gap.last}" })
+    if not ranges.is_empty() {
+      print(concat([stored.titles.at(title), "\t{ranges.join(",")}\n"]))
+    }
+  }
 }
 
 pub fn stats(stored: Register) -> Text {
