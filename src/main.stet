@@ -3,6 +3,7 @@
 import cli
 import io
 import system
+import ./batch { Batch }
 import ./build
 import ./columns { Damaged }
 import ./fields { BadLine }
@@ -19,7 +20,9 @@ type Command =
   | build(holdings: Inputs, BuildOptions)  // make a register from lines of TITLE, VOLUME and OWNERS
   | who(register: cli.File, title: Text, volume: u32)  // list the libraries that hold a volume
   | gaps(register: cli.File, GapOptions)  // list the volumes that are missing from each run
-  | dump(register: cli.File)  // print all the holdings
+  // decide lines of TITLE, VOLUME and LIBRARY
+  | check(register: cli.File, requests: cli.FileOrDash)
+  | dump(register: cli.File)   // print all the holdings
   | stats(register: cli.File)  // count what a register has
 
 data BuildOptions {
@@ -44,7 +47,7 @@ GapOptions is cli.Cli
 data Problem { message: Text }
 
 // Passes each line that isn't blank to `handle`. With no file, it reads standard input.
-fn each_line(file: cli.File?, handle: fn([u8]) fails BadLine) {
+fn each_line<E>(file: cli.File?, handle: fn([u8]) fails BadLine | E) {
   var line_number = 0
   io.reader_or_stdin(file?.path()).each_line(line => {
     line_number += 1
@@ -108,6 +111,14 @@ fn list_gaps(stored: Register, options: GapOptions) -> u8 {
   0
 }
 
+// Nothing is decided unless every line can be read, since a skipped one would lose its priority.
+fn check(stored: Register, requests: cli.File?) -> u8 {
+  var proposed = Batch.new(), are_all_approved = false
+  each_line(requests, line => proposed.add_line(stored, line))
+  io.with_stdout(print => { are_all_approved = proposed.report(print) })
+  if are_all_approved { 0 } else { 1 }
+}
+
 fn run(command: Command) -> u8 {
   match command {
     :build(inputs, options) => {
@@ -116,6 +127,7 @@ fn run(command: Command) -> u8 {
     }
     :who(file, title, volume) => consult(file, stored => who(stored, title, volume))
     :gaps(file, options) => consult(file, stored => list_gaps(stored, options))
+    :check(file, requests) => consult(file, stored => check(stored, requests.file()))
     :stats(file) => consult(file, stored => {
       io.with_stdout(print => print(reports.stats(stored)))
       0

@@ -1,6 +1,7 @@
 // These tests run the real main on a simulated machine.
 import server/scenarios {
-  CommandResult, check_all_or_nothing, check_concurrent, read_file, run_command, write_file,
+  CommandResult, check_all_or_nothing, check_concurrent, read_file, run_command, start_command,
+  write_file,
 }
 
 const sample_holdings = """
@@ -56,6 +57,60 @@ test "gaps lists the broken runs" with scenarios {
       == CommandResult { exit_code: 1, stderr: "lastcopies: the register has no title \"Mind\"\n" }
     expect run_command("gaps reg --library MIT")
       == CommandResult { exit_code: 1, stderr: "lastcopies: the register has no library \"MIT\"\n" }
+  })
+}
+
+test "check decides requests in order, and says why it refuses one" with scenarios {
+  requests = """
+    Cell\t1\tYale
+    Nature Physics\t1\tYale
+    Cell\t01\t Yale
+    Cell\t1\tDuke
+    Cell\t2\tRice
+    Cell\t2\tDuke
+    Cell\t3\tDuke
+    Cell\t6\tRice
+    Cell\t6\tMIT
+    Cell\t4\tDuke
+    Mind\t1\tDuke
+    """
+
+  verdicts = """
+    Cell\t1\tYale\tapproved
+    Nature Physics\t1\tYale\tapproved
+    Cell\t1\tYale\trefused\tit was approved on an earlier line
+    Cell\t1\tDuke\trefused\tit's needed for the minimum of 2
+    Cell\t2\tRice\tapproved
+    Cell\t2\tDuke\trefused\tit's needed for the minimum of 3
+    Cell\t3\tDuke\trefused\tit's needed for the minimum of 2
+    Cell\t6\tRice\trefused\tthe library doesn't hold it
+    Cell\t6\tMIT\trefused\tthe register has no such library
+    Cell\t4\tDuke\trefused\tthe register has no such volume
+    Mind\t1\tDuke\trefused\tthe register has no such volume
+
+    """
+
+  with_register(() => {
+    expect run_command("check reg -", input: requests)
+      == CommandResult { exit_code: 1, stdout: verdicts }
+    write_file("asked", "Cell\t1\tDuke\n")
+    expect run_command("check reg asked") == CommandResult { stdout: "Cell\t1\tDuke\tapproved\n" }
+    expect run_command("check reg -") == CommandResult {}
+  })
+}
+
+test "check approves nothing if a line can't be read" with scenarios {
+  with_register(() => {
+    expect run_command("check reg -", input: "Cell\t1\tDuke\nCell\t2\tDuke,Yale\n")
+      == refused("standard input:2: a request is for one library")
+  })
+}
+
+test "a reader that goes away ends the tool with 141" with scenarios {
+  with_register(() => {
+    process = start_command("dump reg")
+    process.close_output()
+    expect process.wait_for_exit(1m) == 141
   })
 }
 
