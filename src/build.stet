@@ -10,8 +10,7 @@ import ./tree
 pub fn build(holdings: Holdings, promises: Promises, depth_limit: u32) -> List<u8> {
   claim reads_back(result, holdings, promises, depth_limit)
 
-  sizes = List.filled_by(holdings.sets.size(), set => u32(holdings.sets.owners(set).size))
-  nodes = tree.span(sizes, similar.pairs(holdings), depth_limit)
+  nodes = tree.span(holdings.sets, similar.pairs(holdings), depth_limit)
   file = register.encode(holdings, promises, nodes, depth_limit)
   if not reads_back(file, holdings, promises, depth_limit) {
     panic("the new register doesn't read back as it was written")

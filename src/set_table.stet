@@ -20,23 +20,23 @@ pub type SetTable { pub readonly depth_limit: u32, parents: Column, ends: Column
 
 // Appends the table, and returns the number that each of the pool's sets has in it.
 pub fn put(edit out: List<u8>, sets: Pool, nodes: [Node], depth_limit: u32) -> List<SetNumber> {
-  var by_depth = List.filled_by(nodes.size, set => SetNumber(set))
-  by_depth.sort_by_int(set => nodes[set].depth)
+  var by_depth = copy nodes
+  by_depth.sort_by_int(node => node.depth)
 
-  var numbers = List.filled(nodes.size, SetNumber(0))
+  var numbers = List.filled(sets.size(), SetNumber(0))
   var parents = List<u32>(), ends = List<Size>(), changes = List<Library>()
-  for level in by_depth.chunks_by(set => nodes[set].depth) {
+  for level in by_depth.chunks_by(node => node.depth) {
     var entries = level.map(
-      set => (if nodes[set].parent is some(parent) { numbers[parent] + 1 } else { 0 }, set)
+      node => (if node.parent is some(parent) { numbers[nodes[parent].set] + 1 } else { 0 }, node)
     )
     entries.sort_by_int(entry => entry.0)
-    for (stored_parent, set) in entries {
-      numbers[set] = SetNumber(parents.size)
+    for (stored_parent, node) in entries {
+      numbers[node.set] = SetNumber(parents.size)
       parents.push(stored_parent)
-      if nodes[set].parent is some(parent) {
-        changes.append(difference(sets.owners(parent), sets.owners(set)))
+      if node.parent is some(parent) {
+        changes.append(difference(sets.owners(nodes[parent].set), sets.owners(node.set)))
       } else {
-        changes.extend(sets.owners(set))
+        changes.extend(sets.owners(node.set))
       }
 
       ends.push(changes.size)

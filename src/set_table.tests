@@ -1,10 +1,11 @@
+import ./cheapest { Pair }
 import ./owners { distance }
 
 type FewLibraries = Library where it < 6
 type Shallow = u32 where it < 4
 
 test "every set reads back within the limit" (lists: List<List<FewLibraries>>, limit: Shallow) {
-  var sets = Pool.new(), pairs = List<tree.Pair>()
+  var sets = Pool.new(), pairs = List<Pair>()
   for few in lists {
     _ = sets.add(Set.of(few.map(library => Library(library))).keys().sorted())
   }
@@ -12,11 +13,11 @@ test "every set reads back within the limit" (lists: List<List<FewLibraries>>, l
   for first in 0..sets.size() {
     for second in 0..first {
       changes = distance(sets.owners(first), sets.owners(second))
-      pairs.push(tree.Pair { first: u32(first), second: u32(second), distance: u32(changes) })
+      pairs.push(Pair { first: u32(first), second: u32(second), distance: u32(changes) })
     }
   }
 
-  nodes = tree.span(List.filled_by(sets.size(), set => u32(sets.owners(set).size)), pairs, limit)
+  nodes = tree.span(sets, pairs, limit)
   var bytes = List<u8>()
   numbers = put(edit bytes, sets, nodes, limit)
 

@@ -4,10 +4,10 @@
 
 import parallel
 import splitmix
+import ./cheapest { Pair }
 import ./holdings { Holdings }
 import ./owners
 import ./pool { Pool, SetNumber }
-import ./tree { Pair }
 
 // How many times the sets are sorted by a fingerprint, and how many of its successors in that order
 // a set is compared with.

@@ -1,19 +1,27 @@
-// Chooses which set each set is stored as changes from.
+// Chooses which set each set is stored as changes from, within the depth limit.
 //
-// The cheapest tree of limited depth is NP-hard to find, so this grows a good one greedily, as
-// Prim's algorithm does: it keeps placing whichever set is now the cheapest to store, either whole
-// or as changes from a placed set that's still above the depth limit.
+// The cheapest tree of limited depth is NP-hard to find. So this starts from the cheapest tree of
+// any depth and goes down it. Where a branch would hang too low, it's moved up to an ancestor, or
+// stored whole. A set with many descendants moves sooner, since that makes room for all of them.
 
-import ./pool { SetNumber }
+import ./cheapest { Link, Pair }
+import ./owners
+import ./pool { Pool, SetNumber }
 
-// Two sets that are alike, and the number of changes between them.
-pub data Pair { first: SetNumber, second: SetNumber, distance: u32 }
+// Only the nearest ancestors are tried, so that a long chain doesn't take quadratic time.
+const ancestors_to_try = 16
 
-// A set with no parent is stored whole. `depth` counts the links from a set up to one of those.
-pub data Node { parent: SetNumber?, depth: u32 }
+// Costs are in fractions of a change. `crowding` was chosen by trying values on test/scale.py's
+// data.
+const one_change = 64
+const crowding = 96
+
+// `parent` is a position in the same list, or none if the set is stored whole. `depth` counts the
+// links from the set up to one that is.
+pub data Node { set: SetNumber, parent: u32?, depth: u32 }
 
 // Whether the depth is the true number of links. That also rules out a cycle.
-pub spec fn is_linked(node: Node, nodes: [Node]) -> Bool {
+spec fn is_linked(node: Node, nodes: [Node]) -> Bool {
   if node.parent is some(parent) {
     parent < nodes.size and node.depth == nodes[parent].depth + 1
   } else {
@@ -21,90 +29,66 @@ pub spec fn is_linked(node: Node, nodes: [Node]) -> Bool {
   }
 }
 
-// Returns a node for each set. `sizes` has each set's number of owners.
-pub fn span(sizes: [u32], pairs: [Pair], depth_limit: u32) -> List<Node> {
-  claim result.size == sizes.size
+// Returns a node for each set.
+pub fn span(sets: Pool, pairs: [Pair], depth_limit: u32) -> List<Node> {
   claim every node in result { is_linked(node, result) and node.depth <= depth_limit }
 
-  graph = Graph.new(sizes.size, pairs)
-  var nodes = List.filled(sizes.size, Node { parent: none, depth: 0 })
-  var is_placed = List.filled(sizes.size, false), costs = copy sizes, queue = Queue {}
-  for set, size in sizes { queue.push(size, SetNumber(set)) }
-
-  while queue.pop() is some(set) {
-    invariant nodes.size == sizes.size, is_placed.size == sizes.size
-    invariant every node in nodes { is_linked(node, nodes) and node.depth <= depth_limit }
-    invariant every node in nodes {
-      if node.parent is some(parent) { is_placed[parent] }
-    }
-
-    // A set is queued again whenever it gets cheaper, and only its first turn counts.
-    if is_placed[set] { continue }
-    is_placed[set] = true
-    if nodes[set].depth >= depth_limit { continue }
-
-    depth = nodes[set].depth + 1
-    for edge in graph.edges_from(set) {
-      invariant nodes.size == sizes.size, depth == nodes[set].depth + 1
-      invariant every node in nodes { is_linked(node, nodes) and node.depth <= depth_limit }
-      invariant every node in nodes {
-        if node.parent is some(parent) { is_placed[parent] }
-      }
-
-      if is_placed[edge.to] { continue }
-      if (edge.distance, depth) < (costs[edge.to], nodes[edge.to].depth) {
-        nodes[edge.to] = Node { parent: set, depth }
-        costs[edge.to] = edge.distance
-        queue.push(edge.distance, edge.to)
-      }
-    }
+  links = cheapest.span(List.filled_by(sets.size(), set => u32(sets.owners(set).size)), pairs)
+  branches = branches_of(links)
+  var nodes = List<Node>()
+  for position, link in links {
+    node = best_node(sets, link, branches[position], nodes, depth_limit)
+    nodes.push(node)
   }
 
   nodes
 }
 
-data Edge { to: SetNumber, distance: u32 }
+fn best_node(sets: Pool, link: Link, branch: Branch, nodes: [Node], depth_limit: u32) -> Node {
+  claim is_linked(result, nodes) and result.depth <= depth_limit
 
-// Each pair as an edge in both directions. A set's edges are together, from its entry in `starts`.
-type Graph { starts: List<Size>, edges: List<Edge> }
+  list = sets.owners(link.set)
+  var best = Node { set: link.set, parent: none, depth: 0 }
+  var best_cost = one_change * list.size + branch.squeeze_cost(depth_limit)
+  var ancestor = link.parent
+  for _ in 0..ancestors_to_try {
+    parent = ancestor else break
+    above = nodes[parent]
+    ancestor = above.parent
+    if above.depth >= depth_limit { continue }
 
-fn Graph.new(set_count: Size, pairs: [Pair]) -> Graph {
-  var starts = List<Size>.filled(set_count + 1, 0)
-  for pair in pairs {
-    starts[pair.first] += 1
-    starts[pair.second] += 1
-  }
-
-  // Each entry is first the end of its set's edges, and moves down as they're filled in.
-  for set in 0..set_count { starts[set + 1] += starts[set] }
-  var edges = List.filled(2 * pairs.size, Edge { to: 0, distance: 0 })
-  for pair in pairs {
-    for (set, to) in [(pair.first, pair.second), (pair.second, pair.first)] {
-      starts[set] -= 1
-      edges[starts[set]] = Edge { to, distance: pair.distance }
+    depth = above.depth + 1
+    squeeze_cost = branch.squeeze_cost(depth_limit - depth)
+    cost = one_change * owners.distance(list, sets.owners(above.set)) + squeeze_cost
+    if (cost, depth) < (best_cost, best.depth) {
+      best = Node { set: link.set, parent, depth }
+      best_cost = cost
     }
+
+    // The whole branch fits here, so there's nothing to gain by going higher.
+    if squeeze_cost == 0 { break }
   }
 
-  Graph { starts, edges }
+  best
 }
 
-fn Graph.edges_from(self, set: Size) -> [Edge] { @edges[@starts[set]..@starts[set + 1]] }
+// What's below a set in the cheapest tree.
+data Branch { descendants: u32 = 0, height: u32 = 0 }
 
-// A priority queue with a bucket for each cost, since costs are small. Equal costs leave in the
-// order that they came, which keeps the tree shallow.
-type Queue { buckets: List<Deque<SetNumber>> = [], lowest: Size = 0 }
-
-fn Queue.push(edit self, cost: Size, set: SetNumber) {
-  while @buckets.size <= cost { @buckets.push(Deque()) }
-  @buckets[cost].push_back(set)
-  @lowest = min(@lowest, cost)
-}
-
-fn Queue.pop(edit self) -> SetNumber? {
-  while @lowest < @buckets.size {
-    if @buckets[@lowest].pop_front() is some(set) { return set }
-    @lowest += 1
+fn branches_of(links: [Link]) -> List<Branch> {
+  var branches = List.filled(links.size, Branch {})
+  for position in reverse 0..links.size {
+    parent = links[position].parent else continue
+    branch = branches[position]
+    branches[parent].descendants += branch.descendants + 1
+    branches[parent].height = max(branches[parent].height, branch.height + 1)
   }
 
-  none
+  branches
+}
+
+// Estimates the extra cost of fitting the branch into this many levels: about one set in every
+// `levels + 1` will have to move up.
+fn Branch.squeeze_cost(self, levels: u32) -> Int {
+  if @height <= levels { 0 } else { crowding * Int(@descendants) / (Int(levels) + 1) }
 }
