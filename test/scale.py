@@ -1,0 +1,127 @@
+#!/usr/bin/env python3
+"""Runs every command of the built program, $PROGRAM, on a made-up consortium of 300 libraries.
+
+It compares the output with what it works out for itself, and prints the times. The argument is the
+number of volumes, which is two million by default.
+"""
+import filecmp
+import os
+import random
+import subprocess
+import sys
+import time
+
+LIBRARIES = [f"L{number:03}" for number in range(300)]
+MINIMUM = 3
+rng = random.Random(1)
+
+
+def some_libraries(count):
+    """Picks libraries, favoring the large ones."""
+    return {LIBRARIES[int(len(LIBRARIES) * rng.random() ** 2)] for _ in range(count)}
+
+
+def make_run(packages):
+    """Returns a title's owners by volume. They start near a publisher's package, and drift."""
+    owners = rng.choice(packages) ^ some_libraries(rng.randrange(3))
+    listed = sorted(owners)
+    run = {}
+    for volume in range(1, rng.randrange(2, 100)):
+        luck = rng.random()
+        if luck < 0.2:
+            cancels = owners and luck < 0.1
+            owners = owners ^ ({rng.choice(listed)} if cancels else some_libraries(1))
+            listed = sorted(owners)
+        if luck > 0.99:
+            continue
+        is_one_lost = luck > 0.9 and owners
+        run[volume] = sorted(owners - {rng.choice(listed)}) if is_one_lost else listed
+    return run
+
+
+def gap_line(title, first, last, held):
+    ranges = []
+    for volume in range(first, last + 1):
+        if volume in held:
+            continue
+        if ranges and ranges[-1][1] == volume - 1:
+            ranges[-1][1] = volume
+        else:
+            ranges.append([volume, volume])
+    text = ",".join(str(a) if a == b else f"{a}-{b}" for a, b in ranges)
+    return f"{title}\t{text}\n" if ranges else ""
+
+
+def lastcopies(*arguments, exit_code=0):
+    """Runs a command with its output in the file `out`."""
+    start = time.monotonic()
+    with open("out", "w") as out:
+        code = subprocess.run([os.environ["PROGRAM"], *arguments], stdout=out).returncode
+    print(f"{time.monotonic() - start:6.2f} s  {' '.join(arguments)}")
+    assert code == exit_code, f"the exit code was {code}"
+
+
+def printed():
+    with open("out") as out:
+        return out.read()
+
+
+def main(wanted_volumes):
+    packages = [some_libraries(int(2 * 40 ** rng.random())) for _ in range(2000)]
+    gaps, library_gaps, requests, shelves, minimums = [], [], [], {}, {}
+    volumes = copies = titles = 0
+    with open("held", "w") as held, open("promised", "w") as promised:
+        while volumes < wanted_volumes:
+            run = make_run(packages)
+            if not run:
+                continue
+            title = f"Journal {titles:07}"
+            titles += 1
+            volumes += len(run)
+            copies += sum(map(len, run.values()))
+            held.writelines(f"{title}\t{n}\t{','.join(owners)}\n" for n, owners in run.items())
+
+            gaps.append(gap_line(title, min(run), max(run), {n for n in run if run[n]}))
+            own = {n for n in run if "L000" in run[n]}
+            if own:
+                library_gaps.append(gap_line(title, min(own), max(own), own))
+
+            promise = rng.randrange(12)
+            promised.write(f"{title}\t5-20\t{promise}\n")
+            volume = rng.choice(list(run))
+            shelves[title, volume] = set(run[volume])
+            minimums[title, volume] = max(MINIMUM, promise if 5 <= volume <= 20 else 0)
+            requests += [(title, volume, library) for library in run[volume] + ["L001"]]
+
+    lastcopies("build", "held", "--minimum", str(MINIMUM), "--promises", "promised", "-o", "reg")
+    lastcopies("stats", "reg")
+    stats = {name: int(n) for name, n in (line.split("\t") for line in printed().splitlines())}
+    size = os.path.getsize("reg")
+    print(stats, f"{copies} copies, {os.path.getsize('held')} bytes in, {size} bytes out")
+    assert stats["volumes"] == volumes and stats["depth"] <= 8
+    assert stats["stored changes"] < 3 * stats["owner sets"] and size < 5 * volumes
+
+    lastcopies("dump", "reg")
+    assert filecmp.cmp("held", "out", shallow=False)
+    lastcopies("who", "reg", title, str(volume))
+    assert printed().splitlines()[1:] == run[volume]
+    lastcopies("gaps", "reg")
+    assert printed() == "".join(gaps)
+    lastcopies("gaps", "reg", "--library", "L000")
+    assert printed() == "".join(library_gaps)
+
+    rng.shuffle(requests)
+    with open("asked", "w") as asked:
+        asked.writelines(f"{title}\t{volume}\t{library}\n" for title, volume, library in requests)
+    lastcopies("check", "reg", "asked", exit_code=1)
+    for (title, volume, library), line in zip(requests, printed().splitlines(), strict=True):
+        shelf = shelves[title, volume]
+        is_safe = library in shelf and len(shelf) > minimums[title, volume]
+        if is_safe:
+            shelf.remove(library)
+        verdict = "approved" if is_safe else "refused"
+        assert line.split("\t")[:4] == [title, str(volume), library, verdict], line
+    print(len(requests), "requests")
+
+
+main(int(sys.argv[1]) if len(sys.argv) > 1 else 2_000_000)
