@@ -11,10 +11,10 @@ import ./pool { Pool, SetNumber }
 // Only the nearest ancestors are tried, so that a long chain doesn't take quadratic time.
 const ancestors_to_try = 16
 
-// Costs are in fractions of a change. `crowding` was chosen by trying values on test/scale.py's
-// data.
+// Costs are in fractions of a change, and moving a set up is reckoned to cost 2.5 changes. At depth
+// 8, that did well on drifting runs, on noisy copies of a few sets, and on one very long chain.
 const one_change = 64
-const crowding = 96
+const one_move = 160
 
 // `parent` is a position in the same list, or none if the set is stored whole. `depth` counts the
 // links from the set up to one that is.
@@ -34,7 +34,7 @@ pub fn span(sets: Pool, pairs: [Pair], depth_limit: u32) -> List<Node> {
   claim every node in result { is_linked(node, result) and node.depth <= depth_limit }
 
   links = cheapest.span(List.filled_by(sets.size(), set => u32(sets.owners(set).size)), pairs)
-  branches = branches_of(links)
+  branches = branches_of(links, depth_limit)
   var nodes = List<Node>()
   for position, link in links {
     node = best_node(sets, link, branches[position], nodes, depth_limit)
@@ -72,16 +72,17 @@ fn best_node(sets: Pool, link: Link, branch: Branch, nodes: [Node], depth_limit:
   best
 }
 
-// What's below a set in the cheapest tree.
-data Branch { descendants: u32 = 0, height: u32 = 0 }
+// What's below a set in the cheapest tree. `weight` is the cost of moving all its descendants, less
+// a share for each level down, since the distant ones will have to move wherever this one goes.
+data Branch { weight: Size = 0, height: u32 = 0 }
 
-fn branches_of(links: [Link]) -> List<Branch> {
+fn branches_of(links: [Link], depth_limit: u32) -> List<Branch> {
   var branches = List.filled(links.size, Branch {})
   for position in reverse 0..links.size {
     parent = links[position].parent else continue
-    branch = branches[position]
-    branches[parent].descendants += branch.descendants + 1
-    branches[parent].height = max(branches[parent].height, branch.height + 1)
+    Branch { weight, height } = branches[position]
+    branches[parent].weight += one_move + weight - weight / (Int(depth_limit) + 1)
+    branches[parent].height = max(branches[parent].height, height + 1)
   }
 
   branches
@@ -90,5 +91,5 @@ fn branches_of(links: [Link]) -> List<Branch> {
 // Estimates the extra cost of fitting the branch into this many levels: about one set in every
 // `levels + 1` will have to move up.
 fn Branch.squeeze_cost(self, levels: u32) -> Int {
-  if @height <= levels { 0 } else { crowding * Int(@descendants) / (Int(levels) + 1) }
+  if @height <= levels { 0 } else { @weight / (Int(levels) + 1) }
 }
