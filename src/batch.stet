@@ -2,7 +2,7 @@
 
 import io
 import ./fields { VolumeNumber }
-import ./owners { is_rising }
+import ./owners { Library, is_rising }
 import ./register { Register }
 import ./withdrawals { Request, Stock, Verdict }
 
@@ -19,6 +19,10 @@ pub type Batch {
   // Requests for the same title and volume have to share one stock, or each would get its spares.
   stocks: List<Stock> = [],
   stock_positions: Map<(Size, VolumeNumber), Size> = Map(),
+
+  // The names that have been looked up, since a hash table is quicker than the register's search.
+  known_titles: Map<Text, Size?> = Map(),
+  known_libraries: Map<Text, Library?> = Map(),
 }
   claim every stock in @stocks { is_rising(stock.owners) }
 
@@ -44,16 +48,22 @@ fn Batch.look_up(
   number: VolumeNumber,
   library_name: Str,
 ) -> Lookup {
-  title = stored.titles.find(title_name) else return :unknown_volume
-  entry = stored.find(title, number) else return :unknown_volume
-  library = stored.find_library(library_name) else return :unknown_library
-  if not @stock_positions.has((title, number)) {
-    @stocks.push(Stock { owners: stored.sets.owners(entry.set), minimum: entry.minimum })
-    @stock_positions[(title, number)] = @stocks.size - 1
-  }
-
-  @requests.push(Request { volume: @stock_positions[(title, number)], library })
+  title = @known_titles.get_or_insert_by(title_name, () => stored.titles.find(title_name))
+    else return :unknown_volume
+  volume = @stock_for(stored, title, number) else return :unknown_volume
+  library = @known_libraries.get_or_insert_by(library_name, () => stored.find_library(library_name))
+    else return :unknown_library
+  @requests.push(Request { volume, library })
   :request_at(@requests.size - 1)
+}
+
+fn Batch.stock_for(edit self, stored: Register, title: Size, number: VolumeNumber) -> Size? {
+  if @stock_positions.get((title, number)) is some(position) { return position }
+
+  entry = try stored.find(title, number)
+  @stocks.push(Stock { owners: stored.sets.owners(entry.set), minimum: entry.minimum })
+  @stock_positions[(title, number)] = @stocks.size - 1
+  @stocks.size - 1
 }
 
 // Prints each request with its verdict, and returns whether they were all approved.

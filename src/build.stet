@@ -31,10 +31,8 @@ fn reads_back(file: [u8], holdings: Holdings, promises: Promises, depth_limit: u
 }
 
 fn has_names(stored: Register, holdings: Holdings) -> Bool {
-  List.filled_by(stored.libraries.size(), i => stored.libraries.at(i))
-      == holdings.libraries.map(name => name[..])
-    and List.filled_by(stored.titles.size(), i => stored.titles.at(i))
-      == holdings.titles.map(title => title.name[..])
+  stored.libraries.list() == holdings.libraries.map(name => name[..])
+    and stored.titles.list() == holdings.titles.map(title => title.name[..])
 }
 
 fn has_volumes(stored: Register, holdings: Holdings, promises: Promises) -> Bool {

@@ -31,6 +31,9 @@ pub fn Names.at(self, index: Size) -> [u8] {
   @text.slice(start, end) else fail Damaged {}
 }
 
+// Returns all the names, for a caller that will need most of them.
+pub fn Names.list(self) -> List<[u8]> { List.filled_by(@size(), index => @at(index)) }
+
 pub fn Names.find(self, name: [u8]) -> Size? {
   index = columns.search(0, @size(), each => @at(each) < name)
   if index < @size() and @at(index) == name { index } else { none }

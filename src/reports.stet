@@ -1,6 +1,7 @@
 // What the commands print about a register.
 
 import io
+import ./columns { Damaged }
 import ./gaps
 import ./owners { Library }
 import ./register { Entry, Register }
@@ -52,6 +53,7 @@ pub fn stats(stored: Register) -> Text {
 
 // Prints every volume as a line of holdings, so that a register can be built from the output.
 pub fn dump(stored: Register, print: fn([u8]) fails io.Error) {
+  library_names = stored.libraries.list()
   var line = List<u8>(), owner_field = List<u8>(), last_set: Size? = none
   for title in 0..stored.titles.size() {
     name = stored.titles.at(title)
@@ -61,7 +63,7 @@ pub fn dump(stored: Register, print: fn([u8]) fails io.Error) {
         owner_field.clear()
         for i, library in stored.sets.owners(entry.set) {
           if i > 0 { owner_field.push(',') }
-          owner_field.extend(stored.libraries.at(library))
+          owner_field.extend(library_names.get(library) else fail Damaged {})
         }
       }
 

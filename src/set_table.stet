@@ -102,7 +102,9 @@ fn SetTable.changes_of(self, set: Size) -> List<Library> {
   claim if succeeds { is_rising(result) }
 
   (start, end) = @ends.span(set)
+  if end > @changes.size { fail Damaged {} }
   var list = List<Library>()
+  list.reserve(end - start)
   for index in start..end {
     library = Library.of(@changes.at(index)) else fail Damaged {}
     if list.last() is some(previous) and previous >= library { fail Damaged {} }
