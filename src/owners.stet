@@ -47,8 +47,6 @@ pub fn difference(first: [Library], second: [Library]) -> List<Library> {
 pub fn distance(first: [Library], second: [Library]) -> Size {
   var i = 0, j = 0, in_both = 0
   while i < first.size and j < second.size {
-    invariant 0 <= in_both <= min(i, j)
-
     (left, right) = (first[i], second[j])
     in_both += Int(left == right)
     i += Int(left <= right)

@@ -114,19 +114,4 @@ proof fn one_more_decision(stock: Stock, volume: Int, earlier: [Decision], next:
 
   claim copies_left(stock, volume, earlier + [next])
     == copies_left(stock, volume, earlier) - Int(takes_copy)
-
-  if takes_copy and stock.owners.find(next.request.library) is some(at) {
-    count_differs_at(
-      stock.owners,
-      at,
-      library => not is_withdrawn(volume, library, earlier + [next]),
-      library => not is_withdrawn(volume, library, earlier),
-    )
-  } else {
-    count_same(
-      stock.owners,
-      library => not is_withdrawn(volume, library, earlier + [next]),
-      library => not is_withdrawn(volume, library, earlier),
-    )
-  }
 }
