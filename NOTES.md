@@ -13,3 +13,16 @@
 4. Rebuilding an owner list never follows more links than the chosen depth limit.
 5. No volume is given a lower minimum than was promised for it.
 6. A damaged register is refused, and a build that fails leaves the old register as it was.
+
+## Other rules
+- Names are UTF-8 with no control characters, and are matched exactly once the spaces around them are dropped. A library's name has no comma.
+- A build is refused if two libraries' names differ only in case or in how an accent was typed, since one library would count as two copies.
+- A build is refused if a promise names a title that isn't in the holdings, since a misspelling would leave the real title unprotected. A promise may cover volumes that aren't listed.
+- A build is refused if its output is one of the files that it's told to read.
+- Volume numbers, minimums and the depth limit are whole numbers from 0 to 4,294,967,295. At depth 0, every set is stored whole.
+- Blank lines, a byte-order mark and CR LF endings are accepted. There are no headers or comments.
+- A holdings line with no owners records a volume that exists but that nobody holds.
+- The consortium's run goes from a title's first listed volume to its last. A library's run goes from the first that it holds to the last.
+- A request for an unknown volume or library is refused, and so is a repeat of an approved one. The other requests are still decided.
+- If any line of a requests file can't be read, nothing is decided.
+- Titles and libraries are listed in the order of their bytes. The order of the input lines makes no difference to the register.
