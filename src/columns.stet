@@ -85,6 +85,16 @@ pub spec fn is_between(file: [u8], start: Int, end: Int, numbers: [Int]) -> Bool
     and rest == file[end..]
 }
 
+// Where a part starts, given where each of a series of parts ends.
+pub spec fn start_of(ends: [Int], index: Int) -> Int {
+  if 0 < index <= ends.size { ends[index - 1] } else { 0 }
+}
+
+// Whether those parts are all inside a list of this size.
+pub spec fn are_ends(ends: [Int], size: Int) -> Bool {
+  every i in 0..ends.size { 0 <= start_of(ends, i) <= ends[i] <= size }
+}
+
 // ## Writing and reading
 
 // Appends a column of `count` numbers.
@@ -251,7 +261,12 @@ pub inline fn Column.at(self, index: Int) -> Size {
 
 // For a column that says where each of a series of parts ends, returns one part's start and end.
 pub inline fn Column.span(self, index: Int) -> (Size, Size) {
+  spec ends = @numbers()
   claim if succeeds { result.0 <= result.1 }
+  claim succeeds == (0 <= index < @size and 0 <= start_of(ends, index) <= ends[index])
+  claim if succeeds {
+    result.0 == start_of(ends, index) and result.1 == ends[index]
+  }
 
   end = @at(index)
   start = if index > 0 { @at(index - 1) } else { 0 }
@@ -263,6 +278,9 @@ pub inline fn Column.span(self, index: Int) -> (Size, Size) {
 pub inline fn search(start: Size, end: Size, is_before: fn(Size) -> Bool fails Damaged) -> Size {
   var low = start, high = end
   while low < high {
+    invariant low == start or is_before(low - 1) returns true
+    invariant high == end or is_before(high) returns false
+
     middle = low + (high - low) / 2
     if is_before(middle) { low = middle + 1 } else { high = middle }
   }
