@@ -13,15 +13,38 @@ pub type Pool {
   // otherwise has a set's tag in its top half, and the set's number plus 1 in its bottom half.
   slots: List<u64> = [0, 0],
 }
+  claim @starts.size > 0 and @starts[@starts.size - 1] == @members.size
+  claim every set in 0..@starts.size - 1 { @starts[set] <= @starts[set + 1] <= @members.size }
 
-pub fn Pool.new() -> Pool { Pool {} }
+// Each set's owners, by its number.
+pub spec fn Pool.lists(self) -> List<List<Library>> {
+  opaque
+
+  claim result.size == @starts.size - 1
+
+  range_list(0, @starts.size - 1).map(set => @members[@starts[set]..@starts[set + 1]])
+}
+
+pub fn Pool.new() -> Pool {
+  claim result.lists().is_empty()
+
+  Pool {}
+}
 
 pub fn Pool.size(self) -> Size { @starts.size - 1 }
 
-pub inline fn Pool.owners(self, set: Size) -> [Library] { @members[@starts[set]..@starts[set + 1]] }
+pub inline fn Pool.owners(self, set: Size) -> [Library] {
+  claim set < @lists().size and result == @lists()[set]
+
+  @members[@starts[set]..@starts[set + 1]]
+}
 
 // Returns the number of the set with these owners, after adding it if it's new.
 pub fn Pool.add(edit self, list: [Library]) -> SetNumber {
+  // The number is that list's and no other's, whatever the tags are, and no earlier set changes.
+  claim result < @lists().size and @lists()[result] == list
+  claim @lists() == (old self).lists() or @lists() == (old self).lists() + [list]
+
   tag = tag_of(list)
   if @find(tag, set => @owners(set) == list) is some(known) { return known }
 

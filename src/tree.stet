@@ -21,7 +21,7 @@ const one_move = 160
 pub data Node { set: SetNumber, parent: u32?, depth: u32 }
 
 // Whether the depth is the true number of links. That also rules out a cycle.
-spec fn is_linked(node: Node, nodes: [Node]) -> Bool {
+pub spec fn is_linked(node: Node, nodes: [Node]) -> Bool {
   if node.parent is some(parent) {
     parent < nodes.size and node.depth == nodes[parent].depth + 1
   } else {
@@ -29,14 +29,28 @@ spec fn is_linked(node: Node, nodes: [Node]) -> Bool {
   }
 }
 
-// Returns a node for each set.
+// Whether each set has exactly one node, and none is more than `depth_limit` links from a root.
+pub spec fn spans(nodes: [Node], set_count: Int, depth_limit: Int) -> Bool {
+  every node in nodes {
+    node.set < set_count and is_linked(node, nodes) and node.depth <= depth_limit
+  }
+    and every set in 0..set_count {
+      any node in nodes { node.set == set }
+    }
+    and every j in 0..nodes.size, i in 0..j { nodes[i].set != nodes[j].set }
+}
+
 pub fn span(sets: Pool, pairs: [Pair], depth_limit: u32) -> List<Node> {
-  claim every node in result { is_linked(node, result) and node.depth <= depth_limit }
+  claim spans(result, sets.size(), depth_limit)
 
   links = cheapest.span(List.filled_by(sets.size(), set => u32(sets.owners(set).size)), pairs)
   branches = branches_of(links, depth_limit)
   var nodes = List<Node>()
   for position, link in links {
+    invariant nodes.size == position
+    invariant every i in 0..position { nodes[i].set == links[i].set }
+    invariant every node in nodes { is_linked(node, nodes) and node.depth <= depth_limit }
+
     node = best_node(sets, link, branches[position], nodes, depth_limit)
     nodes.push(node)
   }
@@ -45,6 +59,7 @@ pub fn span(sets: Pool, pairs: [Pair], depth_limit: u32) -> List<Node> {
 }
 
 fn best_node(sets: Pool, link: Link, branch: Branch, nodes: [Node], depth_limit: u32) -> Node {
+  claim result.set == link.set
   claim is_linked(result, nodes) and result.depth <= depth_limit
 
   list = sets.owners(link.set)
