@@ -27,12 +27,63 @@ pub type Reader {
   last_set: SetNumber? = none,
   scratch: List<Library> = [],
 }
+  claim every list in @sets.lists() {
+    every library in list { library < @libraries.size }
+  }
+  claim every _, lines in @titles {
+    every line in lines { line.set < @sets.lists().size }
+  }
+  claim if @last_set is some(set) { is_set_for(@last_field, set, @sets.lists(), @libraries) }
 
-pub fn Reader.new() -> Reader { Reader {} }
+// Whether a line has been read for this volume.
+pub spec fn Reader.has_volume(self, title: [u8], number: Int) -> Bool {
+  @titles.get(title) is some(lines) and any line in lines { line.number == number }
+}
+
+// Whether a line has been read that gives this volume this owner.
+pub spec fn Reader.has_copy(self, title: [u8], number: Int, library: [u8]) -> Bool {
+  @titles.get(title) is some(lines) and any line in lines {
+    line.number == number and is_in_set(library, line.set, @sets.lists(), @libraries)
+  }
+}
+
+spec fn is_in_set(name: [u8], set: Int, lists: [[Library]], libraries: Set<List<u8>>) -> Bool {
+  lists.get(set) is some(list) and any library in list { libraries.position(name) == Int(library) }
+}
+
+// Whether a line's third field names this library.
+pub spec fn is_in_field(name: [u8], field: [u8]) -> Bool {
+  not field.is_empty() and any part in field.parts(',') { part.trim() == name }
+}
+
+spec fn is_set_for(field: [u8], set: Int, lists: [[Library]], libraries: Set<List<u8>>) -> Bool {
+  set < lists.size and every name: List<u8> {
+    is_in_set(name, set, lists, libraries) == is_in_field(name, field)
+  }
+}
+
+pub fn Reader.new() -> Reader {
+  claim every title: List<u8>, number: Int { not result.has_volume(title, number) }
+
+  Reader {}
+}
 
 pub fn Reader.add_line(edit self, line: [u8]) {
-  (title, volume, owner_names) = fields.split(line, "title, volume and owners")
-  number = fields.number(volume, "volume")
+  // A line adds its own volume and the owners that it names, and changes nothing else.
+  claim if succeeds {
+    parse(line) returns (own_title, own_number, owner_names)
+      and every title: List<u8>, number: Int {
+        is_own = title == own_title and number == own_number
+        @has_volume(title, number) == (is_own or (old self).has_volume(title, number))
+          and every library: List<u8> {
+            @has_copy(title, number, library)
+              == ((old self).has_copy(title, number, library)
+                or is_own and is_in_field(library, owner_names))
+          }
+      }
+  }
+
+  (title, number, owner_names) = parse(line)
   set = @set_for(owner_names)
   edit volumes = @titles.get_or_insert_by(title, () => {
     _ = fields.name(title, "title")
@@ -42,13 +93,35 @@ pub fn Reader.add_line(edit self, line: [u8]) {
   volumes.push(Volume { number, set })
 }
 
+fn parse(line: [u8]) -> ([u8], VolumeNumber, [u8]) {
+  (title, volume, owner_names) = fields.split(line, "title, volume and owners")
+  (title, fields.number(volume, "volume"), owner_names)
+}
+
 fn Reader.set_for(edit self, field: [u8]) -> SetNumber {
+  claim identical(@titles, old @titles)
+  claim if succeeds { is_set_for(field, result, @sets.lists(), @libraries) }
+  claim every set in 0..(old @sets).lists().size, name: List<u8> {
+    is_in_set(name, set, @sets.lists(), @libraries)
+      == is_in_set(name, set, (old @sets).lists(), old @libraries)
+  }
+
   if @last_set is some(set) and field == @last_field { return set }
 
   @scratch.clear()
   if not field.is_empty() {
     for name in field.split(',') {
-      library = @library_for(name.trim())
+      spec done = field.parts(',').size - _rest.remaining().size
+
+      invariant keeps_numbers(old @libraries, @libraries)
+      invariant identical(@titles, old @titles), identical(@sets, old @sets)
+      invariant @last_set == old @last_set, @last_field == old @last_field
+      invariant 0 <= done, _rest.remaining() == field.parts(',')[done..], @scratch.size == done
+      invariant every i in 0..done {
+        @libraries.position(field.parts(',')[i].trim()) == Int(@scratch[i])
+      }
+
+      library = library_for(name.trim(), edit @libraries, edit @spellings)
       @scratch.push(library)
     }
   }
@@ -60,17 +133,35 @@ fn Reader.set_for(edit self, field: [u8]) -> SetNumber {
   set
 }
 
-fn Reader.library_for(edit self, name: [u8]) -> Library {
-  if @libraries.position(name) is some(known) { return Library(known) }
+// Whether each library still has its number, and no other has been given it.
+spec fn keeps_numbers(before: Set<List<u8>>, after: Set<List<u8>>) -> Bool {
+  before.size <= after.size and every name: List<u8> {
+    if before.position(name) is some(known) {
+      after.position(name) == known
+    } else {
+      (after.position(name) else before.size) >= before.size
+    }
+  }
+}
+
+fn library_for(
+  name: [u8],
+  edit libraries: Set<List<u8>>,
+  edit spellings: Map<Text, Text>,
+) -> Library {
+  claim keeps_numbers(old libraries, libraries)
+  claim if succeeds { libraries.position(name) == Int(result) }
+
+  if libraries.position(name) is some(known) { return Library(known) }
 
   // One library under two spellings would count as two copies, and so could lose the last ones.
   text = fields.name(name, "library's name")
-  if @spellings.put(unicode.name_key(text), text) is some(other) {
+  if spellings.put(unicode.name_key(text), text) is some(other) {
     fail BadLine { reason: "\"{text}\" and \"{other}\" look like one library, so spell them alike" }
   }
 
-  @libraries.add(name)
-  Library(@libraries.size - 1)
+  libraries.add(name)
+  Library(libraries.size - 1)
 }
 
 pub fn Reader.finish(take self) -> Holdings {
