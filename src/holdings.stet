@@ -3,8 +3,12 @@
 // Lines may come in any order, and those for the same volume add up. So a line can have all of a
 // volume's owners, or each library can send a file of its own.
 
+part proofs/holdings
+
 import unicode
 import ./fields { BadLine, VolumeNumber }
+import ./merger { Merger, gives, is_merged, is_owner_list, is_sum }
+import ./names { are_in_order }
 import ./owners { Library }
 import ./pool { Pool, SetNumber }
 
@@ -13,7 +17,40 @@ pub data Title { name: List<u8>, volumes: List<Volume> }
 
 // Libraries and titles are in order of their names' bytes, and volumes in order of their numbers.
 // Sets are numbered as they first appear in that order, so the order of the lines doesn't matter.
-pub data Holdings { libraries: List<List<u8>>, titles: List<Title>, sets: Pool }
+pub type Holdings {
+  pub readonly libraries: List<List<u8>>,
+  pub readonly titles: List<Title>,
+  pub readonly sets: Pool,
+}
+  claim are_in_order(@libraries), are_in_order(@titles.map(title => title.name))
+  claim every title in @titles { is_run(title.volumes, @sets.lists().size) }
+  claim every list in @sets.lists() { is_owner_list(list, @libraries.size) }
+
+pub spec fn is_run(volumes: [Volume], set_count: Int) -> Bool {
+  every j in 0..volumes.size, i in 0..j { volumes[i].number < volumes[j].number }
+    and every volume in volumes { volume.set < set_count }
+}
+
+pub spec fn Holdings.has_volume(self, title: [u8], number: Int) -> Bool {
+  any each in @titles {
+    each.name == title and any volume in each.volumes { volume.number == number }
+  }
+}
+
+pub spec fn Holdings.has_copy(self, title: [u8], number: Int, library: [u8]) -> Bool {
+  any each in @titles {
+    each.name == title and any volume in each.volumes {
+      volume.number == number and is_named(library, @sets.lists()[volume.set], @libraries)
+    }
+  }
+}
+
+// Whether the library with this name is in an owner list.
+pub spec fn is_named(name: [u8], list: [Library], names: [[u8]]) -> Bool {
+  opaque
+
+  any owner in list { names.get(owner) is some(found) and found == name }
+}
 
 // The lines so far. Libraries and sets have provisional numbers, in the order that they were read.
 pub type Reader {
@@ -165,39 +202,73 @@ fn library_for(
 }
 
 pub fn Reader.finish(take self) -> Holdings {
-  Reader { libraries, titles, sets, .. } = take self
-  names = libraries.keys().sorted()
-  renumbered = libraries.map(name => Library(names.partition_point(other => other < name)))
-
-  var holdings = Holdings { libraries: names, titles: [], sets: Pool.new() }
-  var final_sets = List<SetNumber?>.filled(sets.size(), none), merged = List<Library>()
-  var by_name = titles.into_list()
-  by_name.sort_by(entry => entry.0[..])
-  for entry in take by_name {
-    var lines = take entry.1, volumes = List<Volume>()
-    lines.sort_by(line => line.number)
-    for group in lines.chunks_by(line => line.number) {
-      // Most volumes have one line, and the set on that line has usually been seen before.
-      Volume { number, set: first_set } = group[0]
-      if group.size == 1 and final_sets[first_set] is some(set) {
-        volumes.push(Volume { number, set })
-        continue
-      }
-
-      merged.clear()
-      for line in group {
-        for library in sets.owners(line.set) { merged.push(renumbered[library]) }
-      }
-
-      merged.sort()
-      merged.dedup()
-      set = holdings.sets.add(merged)
-      if group.size == 1 { final_sets[first_set] = set }
-      volumes.push(Volume { number, set })
-    }
-
-    holdings.titles.push(Title { name: take entry.0, volumes })
+  // No volume or owner is lost or added.
+  claim every title: List<u8>, number: Int {
+    result.has_volume(title, number) == @has_volume(title, number)
   }
 
-  holdings
+  claim every title: List<u8>, number: Int, library: List<u8> {
+    result.has_copy(title, number, library) == @has_copy(title, number, library)
+  }
+
+  spec reader = self
+  Reader { libraries, titles, sets, .. } = take self
+  (sorted_names, renumbered) = in_order(libraries)
+  spec (provisional, numbers) = (sets.lists(), renumbered)
+  var merger = Merger.new(sets, renumbered), merged = List<Title>()
+  sorted_titles = by_name(titles)
+  spec entries = sorted_titles
+  for at, entry in take sorted_titles {
+    invariant merger.provisional.lists() == provisional, merger.renumbered == numbers
+    invariant merged.size == at
+    invariant every i in 0..at {
+      merged[i].name == entries[i].0
+        and is_merged(merged[i].volumes, merger.sets.lists(), entries[i].1, provisional, numbers)
+    }
+
+    volumes = merger.volumes(take entry.1)
+    merged.push(Title { name: take entry.0, volumes })
+  }
+
+  spec lists = merger.sets.lists()
+  prove every i in 0..merged.size, volume in merged[i].volumes, name: List<u8> {
+    is_named(name, lists[volume.set], sorted_names)
+      == reader.has_copy(merged[i].name, volume.number, name)
+  } by {
+    same_owners(
+      name,
+      volume,
+      lists,
+      entries[i].1,
+      provisional,
+      reader.libraries,
+      sorted_names,
+      numbers,
+    )
+  }
+
+  Holdings { libraries: sorted_names, titles: merged, sets: merger.finish() }
+}
+
+// Returns the names in order, and where each provisional number is in that list.
+fn in_order(libraries: Set<List<u8>>) -> (List<List<u8>>, List<Library>) {
+  claim are_in_order(result.0), result.0.size == libraries.size, result.1.size == libraries.size
+  claim every i, number in result.1 {
+    result.0.get(number) is some(name) and libraries.position(name) == i
+  }
+
+  sorted = libraries.keys().sorted()
+  (sorted, libraries.map(name => Library(sorted.partition_point(other => other < name))))
+}
+
+fn by_name(take titles: Map<List<u8>, List<Volume>>) -> List<(List<u8>, List<Volume>)> {
+  claim every j in 0..result.size, i in 0..j { result[i].0 < result[j].0 }
+  claim every entry in result { titles.get(entry.0) == entry.1 }
+  claim every name, _ in titles {
+    any entry in result { entry.0 == name }
+  }
+
+  var entries = titles.into_list()
+  entries.sort_by(entry => entry.0[..])
+  entries
 }
