@@ -44,16 +44,19 @@ pub data Entry { number: VolumeNumber, minimum: Size, set: Size }
 data Stretch { first: VolumeNumber, minimum: u32, end: Size }
 
 pub fn encode(holdings: Holdings, promises: Promises, nodes: [Node], depth_limit: u32) -> List<u8> {
+  proved require tree.spans(nodes, holdings.sets.lists().size, depth_limit)
+
   var out = copy signature.bytes
   names.put(edit out, holdings.libraries.map(name => name[..]))
   names.put(edit out, holdings.titles.map(title => title.name[..]))
-  renumbered = set_table.put(edit out, holdings.sets, nodes, depth_limit)
+  layout = set_table.lay_out(holdings.sets, nodes, depth_limit)
+  set_table.put(edit out, layout)
 
   var title_ends = List<Size>(), stretches = List<Stretch>(), set_numbers = List<u32>()
   for index, title in holdings.titles {
     minimums = promises.minimums(holdings.titles, index)
     for i, volume in title.volumes {
-      set_numbers.push(renumbered[volume.set])
+      set_numbers.push(layout.numbers[volume.set])
       if i > 0
           and volume.number == title.volumes[i - 1].number + 1
           and minimums[i] == minimums[i - 1] {

@@ -19,13 +19,14 @@ test "every set reads back within the limit" (lists: List<List<FewLibraries>>, l
 
   nodes = tree.span(sets, pairs, limit)
   var bytes = List<u8>()
-  numbers = put(edit bytes, sets, nodes, limit)
+  layout = lay_out(sets, nodes, limit)
+  put(edit bytes, layout)
 
   var input = cursor.new(bytes)
   table = next(edit input)
   expect table.size() == sets.size()
   expect table.depth() == (nodes.map(node => node.depth).max() else 0)
-  for set, number in numbers { expect table.owners(number) == sets.owners(set) }
+  for set, number in layout.numbers { expect table.owners(number) == sets.owners(set) }
 }
 
 // Rebuilds the last set of a table that's written by hand.
