@@ -60,7 +60,7 @@ fn Batch.look_up(
 fn Batch.stock_for(edit self, stored: Register, title: Size, number: VolumeNumber) -> Size? {
   if @stock_positions.get((title, number)) is some(position) { return position }
 
-  entry = try stored.find(title, number)
+  entry = try stored.volumes.find(title, number)
   @stocks.push(Stock { owners: stored.sets.owners(entry.set), minimum: entry.minimum })
   @stock_positions[(title, number)] = @stocks.size - 1
   @stocks.size - 1

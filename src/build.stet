@@ -39,7 +39,7 @@ fn has_volumes(stored: Register, holdings: Holdings, promises: Promises) -> Bool
   // Each set has to have one number in the file, and then it only needs to be rebuilt once.
   var stored_sets = List<Size?>.filled(holdings.sets.size(), none)
   for index, title in holdings.titles {
-    (entries, minimums) = (stored.run(index), promises.minimums(holdings.titles, index))
+    (entries, minimums) = (stored.volumes.run(index), promises.minimums(holdings.titles, index))
     if entries.size != title.volumes.size { return false }
     for i, volume in title.volumes {
       entry = entries[i]

@@ -21,7 +21,7 @@ pub fn Finder.new(stored: Register, library: Library?) -> Finder {
 // The consortium's run goes from the title's first listed volume to its last, even if nobody has
 // those. A library's run goes from the first volume that it holds to the last.
 pub fn Finder.gaps(edit self, stored: Register, title: Size) -> List<Gap> {
-  entries = stored.run(title)
+  entries = stored.volumes.run(title)
   var held = List<VolumeNumber>()
   for entry in entries {
     if @holds(stored, entry.set) { held.push(entry.number) }

@@ -91,7 +91,8 @@ fn consult(file: cli.File, answer: fn(Register) -> u8 fails Damaged | Problem | 
 
 fn who(stored: Register, title: Str, volume: u32) -> u8 {
   index = stored.titles.find(title) else return report_unknown("title", title)
-  entry = stored.find(index, volume) else return report(1, "\"{title}\" has no volume {volume}")
+  entry =
+    stored.volumes.find(index, volume) else return report(1, "\"{title}\" has no volume {volume}")
   io.with_stdout(print => print(reports.holders(stored, entry)))
   0
 }

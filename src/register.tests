@@ -13,14 +13,14 @@ fn sample() -> List<u8> {
 test "a volume is found with its owners and its minimum" {
   file = sample()
   stored = open(file)
-  expect stored.run(0).map(entry => (entry.number, entry.minimum))
+  expect stored.volumes.run(0).map(entry => (entry.number, entry.minimum))
     == [(2, 1), (3, 1), (4, 3), (9, 1)]
-  expect stored.run(0).map(entry => stored.sets.owners(entry.set))
+  expect stored.volumes.run(0).map(entry => stored.sets.owners(entry.set))
     == [[0, 1], [0, 1, 2], [0, 1], []]
   for title in 0..2 {
     for number in [u32(0), 1, 2, 3, 4, 5, 8, 9, 10, 4294967294, 4294967295] {
-      listed = stored.run(title).filter(entry => entry.number == number)
-      expect stored.find(title, number) == listed.first()
+      listed = stored.volumes.run(title).filter(entry => entry.number == number)
+      expect stored.volumes.find(title, number) == listed.first()
     }
   }
 }

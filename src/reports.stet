@@ -4,7 +4,8 @@ import io
 import ./columns { Damaged }
 import ./gaps
 import ./owners { Library }
-import ./register { Entry, Register }
+import ./register { Register }
+import ./volume_table { Entry }
 
 // Says how many copies of a volume there are, and then has a line for each owner.
 pub fn holders(stored: Register, entry: Entry) -> List<u8> {
@@ -42,7 +43,7 @@ pub fn stats(stored: Register) -> Text {
   """
     libraries\t{stored.libraries.size()}
     titles\t{stored.titles.size()}
-    volumes\t{stored.volume_count()}
+    volumes\t{stored.volumes.size()}
     owner sets\t{stored.sets.size()}
     stored changes\t{stored.sets.change_count()}
     depth\t{stored.sets.depth()}
@@ -57,7 +58,7 @@ pub fn dump(stored: Register, print: fn([u8]) fails io.Error) {
   var line = List<u8>(), owner_field = List<u8>(), last_set: Size? = none
   for title in 0..stored.titles.size() {
     name = stored.titles.at(title)
-    for entry in stored.run(title) {
+    for entry in stored.volumes.run(title) {
       if last_set != entry.set {
         last_set = entry.set
         owner_field.clear()

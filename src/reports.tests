@@ -14,7 +14,7 @@ fn ask_everything(file: [u8]) {
   var proposed = Batch.new()
   proposed.add_line(stored, "Cell\t3\tB")
   _ = proposed.report(_ => {})
-  if stored.find(0, 3) is some(entry) { _ = holders(stored, entry) }
+  if stored.volumes.find(0, 3) is some(entry) { _ = holders(stored, entry) }
 }
 
 test "a changed register with a correct checksum can't crash or hang a report" {
