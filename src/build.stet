@@ -8,6 +8,10 @@ import ./similar
 import ./tree
 
 pub fn build(holdings: Holdings, promises: Promises, depth_limit: u32) -> List<u8> {
+  // This is proved of `encode`, and doesn't rest on the check below.
+  claim register.open(result).holds(holdings, promises)
+  claim register.open(result).sets.depth_limit == depth_limit
+
   claim reads_back(result, holdings, promises, depth_limit)
 
   nodes = tree.span(holdings.sets, similar.pairs(holdings), depth_limit)

@@ -23,6 +23,7 @@ pub type Holdings {
   pub readonly sets: Pool,
 }
   claim are_in_order(@libraries), are_in_order(@titles.map(title => title.name))
+  claim @libraries.size <= Library.max_value()
   claim every title in @titles { is_run(title.volumes, @sets.lists().size) }
   claim every list in @sets.lists() { is_owner_list(list, @libraries.size) }
 

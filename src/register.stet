@@ -10,14 +10,15 @@
 import crc
 import cursor
 import ./columns { Damaged }
-import ./holdings { Holdings }
+import ./fields { VolumeNumber }
+import ./holdings { Holdings, Volume, is_named }
 import ./names { Names }
-import ./owners { Library }
-import ./pool { SetNumber }
+import ./owners { Library, is_rising }
 import ./promises { Promises }
 import ./set_table { SetTable }
 import ./tree { Node }
 import ./volume_table { Entry, VolumeTable }
+import ./withdrawals { Stock }
 
 const signature = "LASTCOP\u{1}"
 
@@ -30,44 +31,163 @@ pub type Register {
   pub readonly volumes: VolumeTable,
 }
 
+// ## What the bytes mean
+
+// Whether the register has exactly these names and volumes, each with its owners and its minimum.
+pub spec fn Register.holds(self, holdings: Holdings, promises: Promises) -> Bool {
+  @libraries.contents() == holdings.libraries
+    and @titles.contents() == holdings.titles.map(title => title.name)
+    and has_volumes(@volumes.rows(), @sets.rows(), holdings, promises)
+}
+
+spec fn has_volumes(
+  volumes: volume_table.Rows,
+  sets: set_table.Rows,
+  holdings: Holdings,
+  promises: Promises,
+) -> Bool {
+  volumes.are_sound()
+    and volumes.title_ends.size == holdings.titles.size
+    and every title in 0..holdings.titles.size { has_run(volumes, sets, holdings, promises, title) }
+}
+
+spec fn has_run(
+  volumes: volume_table.Rows,
+  sets: set_table.Rows,
+  holdings: Holdings,
+  promises: Promises,
+  title: Int,
+) -> Bool {
+  if not 0 <= title < holdings.titles.size { return false }
+  run = holdings.titles[title].volumes
+  every volume in run {
+    any entry: Entry { entry.number == volume.number and volumes.has(title, entry) }
+  }
+    and every entry: Entry {
+      if volumes.has(title, entry) {
+        any volume in run { is_entry_for(entry, volume, title, sets, holdings, promises) }
+      }
+    }
+}
+
+spec fn is_entry_for(
+  entry: Entry,
+  volume: Volume,
+  title: Int,
+  sets: set_table.Rows,
+  holdings: Holdings,
+  promises: Promises,
+) -> Bool {
+  entry.number == volume.number
+    and promises.is_minimum(title, volume.number, entry.minimum)
+    and holdings.sets.lists().get(volume.set) is some(list)
+    and sets.stores(entry.set, list, sets.depth_limit)
+}
+
+spec fn has_checksum(file: [u8]) -> Bool {
+  end = file.size - 4
+  file.size <= Size.max_items()
+    and file.starts_with(signature)
+    and end >= signature.size
+    and file.load_le32(end) == crc.crc32c(0, file[..end])
+}
+
+spec data Parts {
+  libraries: List<List<u8>>,
+  titles: List<List<u8>>,
+  sets: set_table.Rows,
+  volumes: volume_table.Rows,
+}
+
+spec fn parse(body: [u8]) -> Parts? {
+  (libraries, after_libraries) = try names.parse(body)
+  (titles, after_titles) = try names.parse(after_libraries)
+  (sets, after_sets) = try set_table.parse(after_titles)
+  (volumes, rest) = try volume_table.parse(after_sets)
+  if rest.is_empty() { Parts { libraries, titles, sets, volumes } } else { none }
+}
+
+// ## Writing
+
 pub fn encode(holdings: Holdings, promises: Promises, nodes: [Node], depth_limit: u32) -> List<u8> {
   proved require tree.spans(nodes, holdings.sets.lists().size, depth_limit)
+  claim open(result).holds(holdings, promises), open(result).sets.depth_limit == depth_limit
+
+  sets = set_table.lay_out(holdings.sets, nodes, depth_limit)
+  volumes = lay_out_volumes(holdings, promises, sets)
+  (libraries, titles) =
+    (holdings.libraries.map(name => name[..]), holdings.titles.map(title => title.name[..]))
 
   var out = copy signature.bytes
-  names.put(edit out, holdings.libraries.map(name => name[..]))
-  names.put(edit out, holdings.titles.map(title => title.name[..]))
-  layout = set_table.lay_out(holdings.sets, nodes, depth_limit)
-  set_table.put(edit out, layout)
-
-  var volumes = volume_table.Layout.new()
-  for index in 0..holdings.titles.size {
-    volumes.add_title(entries_of(holdings, promises, index, layout.numbers))
-  }
-
+  names.put(edit out, libraries)
+  spec titles_at = out.size
+  names.put(edit out, titles)
+  spec sets_at = out.size
+  set_table.put(edit out, sets)
+  spec volumes_at = out.size
   volume_table.put(edit out, volumes)
+
+  spec body = out
+  prove names.is_between(body, signature.size, titles_at, libraries)
+  prove names.is_between(body, titles_at, sets_at, titles)
+  prove set_table.is_between(body, sets_at, volumes_at, sets.rows())
+  prove volume_table.is_between(body, volumes_at, body.size, volumes.rows())
   out.put_le32(crc.crc32c(0, out))
+  prove out[..out.size - 4] == body, out[signature.size..out.size - 4] == body[signature.size..]
+  prove has_checksum(out)
   out
 }
 
-fn entries_of(
+fn lay_out_volumes(
   holdings: Holdings,
   promises: Promises,
-  title: Size,
-  set_numbers: [SetNumber],
-) -> List<Entry> {
-  volumes = holdings.titles[title].volumes
-  minimums = promises.minimums(holdings.titles, title)
-  List.filled_by(volumes.size, i => Entry {
-    number: volumes[i].number,
-    minimum: minimums[i],
-    set: set_numbers[volumes[i].set],
-  })
+  sets: set_table.Layout,
+) -> volume_table.Layout {
+  proved require sets.numbers.size == holdings.sets.lists().size
+  proved require every set, list in holdings.sets.lists() {
+    sets.rows().stores(sets.numbers[set], list, sets.rows().depth_limit)
+  }
+
+  claim has_volumes(result.rows(), sets.rows(), holdings, promises)
+
+  var layout = volume_table.Layout.new()
+  for index, title in holdings.titles {
+    invariant layout.rows().are_complete(), layout.rows().title_ends.size == index
+    invariant every done in 0..index {
+      has_run(layout.rows(), sets.rows(), holdings, promises, done)
+    }
+
+    minimums = promises.minimums(holdings.titles, index)
+    entries = List.filled_by(title.volumes.size, i => {
+      volume = title.volumes[i]
+      Entry { number: volume.number, minimum: minimums[i], set: sets.numbers[volume.set] }
+    })
+
+    prove every i, volume in title.volumes {
+      is_entry_for(entries[i], volume, index, sets.rows(), holdings, promises)
+    }
+
+    layout.add_title(entries)
+    prove every entry in entries { layout.rows().has(index, entry) }
+  }
+
+  layout
 }
+
+// ## Reading
 
 // The checksum catches accidents. A file that was made to pass it gives `Damaged` from whichever
 // later call meets something impossible.
 pub fn open(file: [u8]) -> Register {
   claim never panics
+  claim if succeeds { has_checksum(file) }
+  claim if has_checksum(file) and parse(file[signature.size..file.size - 4]) is some(parts) {
+    succeeds
+      and result.libraries.contents() == parts.libraries
+      and result.titles.contents() == parts.titles
+      and result.sets.rows() == parts.sets
+      and result.volumes.rows() == parts.volumes
+  }
 
   if not file.starts_with(signature) { fail NotARegister {} }
   end = file.size - 4
@@ -87,4 +207,70 @@ pub fn open(file: [u8]) -> Register {
 
 pub fn Register.find_library(self, name: [u8]) -> Library? {
   Library.of(try @libraries.find(name)) else fail Damaged {}
+}
+
+// Returns a volume's owners and its minimum, or none if the title has no such volume.
+pub fn Register.stock(self, title: Size, number: VolumeNumber) -> Stock? {
+  claim if succeeds and result is some(stock) { is_rising(stock.owners) }
+
+  entry = try @volumes.find(title, number)
+  Stock { owners: @sets.owners(entry.set), minimum: entry.minimum }
+}
+
+// Looking a volume up by name finds it just if the holdings have it. It then has exactly the owners
+// that the holdings give it, and the minimum that was promised.
+pub proof fn every_volume_reads_back(
+  stored: Register,
+  holdings: Holdings,
+  promises: Promises,
+  title: List<u8>,
+  number: VolumeNumber,
+) {
+  require stored.holds(holdings, promises)
+  claim holdings.has_volume(title, number)
+    == (stored.titles.find(title) is some(index) and stored.stock(index, number) is not none)
+  claim if stored.titles.find(title) is some(index) and stored.stock(index, number) is some(stock) {
+    holdings.titles[index].name == title
+      and promises.is_minimum(index, number, stock.minimum)
+      and every owner in stock.owners { owner < holdings.libraries.size }
+      and every name: List<u8> {
+        holdings.has_copy(title, number, name) == is_named(name, stock.owners, holdings.libraries)
+      }
+  }
+
+  if stored.titles.find(title) is some(index) {
+    prove holdings.titles[index].name == title
+    prove every each in holdings.titles {
+      each.name != title or each.volumes == holdings.titles[index].volumes
+    }
+
+    prove has_run(stored.volumes.rows(), stored.sets.rows(), holdings, promises, index)
+    if stored.volumes.find(index, number) is some(entry) {
+      prove stored.volumes.rows().has(index, entry)
+      prove any volume in holdings.titles[index].volumes {
+        is_entry_for(entry, volume, index, stored.sets.rows(), holdings, promises)
+      }
+
+      if holdings.titles[index].volumes.first_where(volume => volume.number == number)
+          is some(volume) {
+        prove is_entry_for(entry, volume, index, stored.sets.rows(), holdings, promises)
+        set_table.owners_read_back(stored.sets, entry.set, holdings.sets.lists()[volume.set])
+      }
+    }
+  }
+}
+
+// A library is found just if the holdings have it, and its number has its name.
+pub proof fn every_library_reads_back(
+  stored: Register,
+  holdings: Holdings,
+  promises: Promises,
+  name: List<u8>,
+) {
+  require stored.holds(holdings, promises)
+  claim (stored.find_library(name) is not none) == holdings.libraries.has(name)
+  claim if stored.find_library(name) is some(library) { holdings.libraries[library] == name }
+  claim every library in 0..holdings.libraries.size {
+    stored.libraries.at(library) == holdings.libraries[library]
+  }
 }
