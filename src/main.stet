@@ -114,8 +114,8 @@ fn list_gaps(stored: Register, options: GapOptions) -> u8 {
 
 // Nothing is decided unless every line can be read, since a skipped one would lose its priority.
 fn check(stored: Register, requests: cli.File?) -> u8 {
-  var proposed = Batch.new(), are_all_approved = false
-  each_line(requests, line => proposed.add_line(stored, line))
+  var proposed = Batch.new(stored), are_all_approved = false
+  each_line(requests, line => proposed.add_line(line))
   io.with_stdout(print => { are_all_approved = proposed.report(print) })
   if are_all_approved { 0 } else { 1 }
 }

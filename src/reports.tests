@@ -11,8 +11,8 @@ fn ask_everything(file: [u8]) {
     _ = list_gaps(stored, 0, stored.titles.size(), library, _ => {}) catch _ {}
   }
 
-  var proposed = Batch.new()
-  proposed.add_line(stored, "Cell\t3\tB")
+  var proposed = Batch.new(stored)
+  proposed.add_line("Cell\t3\tB")
   _ = proposed.report(_ => {})
   if stored.volumes.find(0, 3) is some(entry) { _ = holders(stored, entry) }
 }

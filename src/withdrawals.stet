@@ -83,7 +83,7 @@ pub fn decide(stocks: [Stock], requests: [Request]) -> List<Decision> {
   decisions
 }
 
-spec fn is_withdrawn(volume: Int, library: Library, decisions: [Decision]) -> Bool {
+pub spec fn is_withdrawn(volume: Int, library: Library, decisions: [Decision]) -> Bool {
   any decision in decisions {
     decision.verdict is :approved
       and decision.request.volume == volume
@@ -92,11 +92,11 @@ spec fn is_withdrawn(volume: Int, library: Library, decisions: [Decision]) -> Bo
 }
 
 // Counts the owners that haven't been allowed to withdraw.
-spec fn copies_left(stock: Stock, volume: Int, decisions: [Decision]) -> Int {
+pub spec fn copies_left(stock: Stock, volume: Int, decisions: [Decision]) -> Int {
   stock.owners.count(library => not is_withdrawn(volume, library, decisions))
 }
 
-spec fn fair_verdict(stock: Stock, request: Request, earlier: [Decision]) -> Verdict {
+pub spec fn fair_verdict(stock: Stock, request: Request, earlier: [Decision]) -> Verdict {
   if not stock.owners.has(request.library) { return :not_held }
   if is_withdrawn(request.volume, request.library, earlier) { return :already_withdrawn }
   if copies_left(stock, request.volume, earlier) - 1 >= stock.minimum { :approved } else { :needed }

@@ -1,0 +1,102 @@
+part of batch
+
+// Whether each line has the outcome of its own decision, and those are fair and safe.
+spec fn is_decided(batch: Batch, decisions: [Decision], outcomes: [Outcome]) -> Bool {
+  decisions.size == batch.asks.size
+    and outcomes.size == batch.asks.size
+    and every at, decision in decisions {
+      decision.request == batch.requests[at]
+        and batch.stocks.list.get(decision.request.volume) is some(stock)
+        and decision.verdict == withdrawals.fair_verdict(stock, decision.request, decisions[..at])
+        and match (batch.lines[at].lookup, outcomes[at]) {
+          (:unknown_volume, :unknown_volume) | (:unknown_library, :unknown_library) => true
+          (:known, :approved) => decision.verdict is :approved
+          (:known, :not_held) => decision.verdict is :not_held
+          (:known, :already_withdrawn) => decision.verdict is :already_withdrawn
+          (:known, :needed(minimum)) => decision.verdict is :needed and minimum == stock.minimum
+          else => false
+        }
+    }
+    and every volume, stock in batch.stocks.list {
+      withdrawals.copies_left(stock, volume, decisions) >= min(stock.minimum, stock.owners.size)
+    }
+}
+
+// The lines that name a volume are just those that ask for its stock.
+proof fn same_withdrawals(
+  batch: Batch,
+  decisions: [Decision],
+  outcomes: [Outcome],
+  count: Int,
+  title: Text,
+  number: VolumeNumber,
+  index: Size,
+  volume: Int,
+) {
+  require is_decided(batch, decisions, outcomes), 0 <= count <= decisions.size
+  require title_of(batch.stored, title) == index,
+    batch.stocks.positions.get((index, number)) == volume
+  claim every library: Library {
+    is_given_up(batch.stored, batch.asks, outcomes, count, title, number, library)
+      == withdrawals.is_withdrawn(volume, library, decisions[..count])
+  }
+
+  prove every at, ask in batch.asks {
+    if batch.lines[at].lookup is :known {
+      (batch.requests[at].volume == volume) == (ask.title == title and ask.number == number)
+    }
+  }
+
+  prove every at, decision in decisions {
+    (decision.verdict is :approved) == (outcomes[at] is :approved)
+  }
+}
+
+proof fn outcome_is_fair(batch: Batch, decisions: [Decision], outcomes: [Outcome], at: Int) {
+  require is_decided(batch, decisions, outcomes), 0 <= at < outcomes.size
+  claim fair_outcome(batch.stored, batch.asks, outcomes, at) == outcomes[at]
+
+  (ask, volume) = (batch.asks[at], batch.requests[at].volume)
+  if batch.lines[at].lookup is :known and title_of(batch.stored, ask.title) is some(index) {
+    stock = batch.stocks.list[volume]
+    prove stock_of(batch.stored, ask.title, ask.number) == stock
+    same_withdrawals(batch, decisions, outcomes, at, ask.title, ask.number, index, volume)
+    prove withdrawals.copies_left(stock, volume, decisions[..at]) == stock.owners.count(
+      owner => not is_given_up(batch.stored, batch.asks, outcomes, at, ask.title, ask.number, owner)
+    )
+  }
+}
+
+proof fn minimum_is_kept(
+  batch: Batch,
+  decisions: [Decision],
+  outcomes: [Outcome],
+  title: Text,
+  number: VolumeNumber,
+) {
+  require is_decided(batch, decisions, outcomes)
+  claim if stock_of(batch.stored, title, number) is some(stock) {
+    stock.owners.count(
+      owner => not is_given_up(
+        batch.stored, batch.asks, outcomes, outcomes.size, title, number, owner,
+      )
+    ) >= min(stock.minimum, stock.owners.size)
+  }
+
+  if title_of(batch.stored, title) is some(index)
+      and stock_at(batch.stored, index, number) is some(stock) {
+    if batch.stocks.positions.get((index, number)) is some(volume) {
+      same_withdrawals(batch, decisions, outcomes, outcomes.size, title, number, index, volume)
+      prove stock == batch.stocks.list[volume]
+      prove withdrawals.copies_left(stock, volume, decisions) == stock.owners.count(
+        owner => not is_given_up(
+          batch.stored, batch.asks, outcomes, outcomes.size, title, number, owner,
+        )
+      )
+    } else {
+      prove every owner in stock.owners {
+        not is_given_up(batch.stored, batch.asks, outcomes, outcomes.size, title, number, owner)
+      }
+    }
+  }
+}
