@@ -266,20 +266,54 @@ fn Batch.outcome_of(self, at: Size, decision: Decision) -> Outcome {
   }
 }
 
-// Prints each request with its verdict, and returns whether they were all approved.
-pub fn Batch.report(self, print: fn([u8]) fails io.Error) -> Bool {
+// ## Printing
+
+// Prints each request with its outcome, and returns whether they were all approved.
+pub fn Batch.report(self) -> Bool {
+  spec due = @decide()
+  claim if succeeds {
+    io.printed() == range_list(0, @asks.size).flat_map(at => label_of(@asks[at]) + ending(due[at]))
+  }
+
+  claim if succeeds {
+    result == every outcome in due { outcome is :approved }
+  }
+
   outcomes = @decide()
-  for at, line in @lines { print(answer(line.label, outcomes[at])) }
+  print_answers(@lines, outcomes)
   outcomes.all(outcome => outcome is :approved)
 }
 
-fn answer(label: Str, outcome: Outcome) -> Text {
+fn print_answers(lines: [Line], outcomes: [Outcome]) {
+  require lines.size == outcomes.size
+  claim if succeeds {
+    io.printed()
+      == range_list(0, lines.size).flat_map(at => lines[at].label.bytes + ending(outcomes[at]))
+  }
+
+  io.with_stdout(print => for at in 0..lines.size { print(answer(lines[at].label, outcomes[at])) })
+}
+
+spec fn ending(outcome: Outcome) -> [u8] {
   match outcome {
-    :approved => "{label}\tapproved\n"
-    :not_held => "{label}\trefused\tthe library doesn't hold it\n"
-    :already_withdrawn => "{label}\trefused\tit was approved on an earlier line\n"
-    :needed(minimum) => "{label}\trefused\tit's needed for the minimum of {minimum}\n"
-    :unknown_volume => "{label}\trefused\tthe register has no such volume\n"
-    :unknown_library => "{label}\trefused\tthe register has no such library\n"
+    :approved => "\tapproved\n".bytes
+    else => "\trefused\t".bytes + reason(outcome).bytes + "\n".bytes
+  }
+}
+
+fn answer(label: Str, outcome: Outcome) -> Text {
+  claim result.bytes == label.bytes + ending(outcome)
+
+  if outcome is :approved { "{label}\tapproved\n" } else { "{label}\trefused\t{reason(outcome)}\n" }
+}
+
+fn reason(outcome: Outcome) -> Text {
+  match outcome {
+    :approved => ""
+    :not_held => "the library doesn't hold it"
+    :already_withdrawn => "it was approved on an earlier line"
+    :needed(minimum) => "it's needed for the minimum of {minimum}"
+    :unknown_volume => "the register has no such volume"
+    :unknown_library => "the register has no such library"
   }
 }

@@ -114,10 +114,9 @@ fn list_gaps(stored: Register, options: GapOptions) -> u8 {
 
 // Nothing is decided unless every line can be read, since a skipped one would lose its priority.
 fn check(stored: Register, requests: cli.File?) -> u8 {
-  var proposed = Batch.new(stored), are_all_approved = false
+  var proposed = Batch.new(stored)
   each_line(requests, line => proposed.add_line(line))
-  io.with_stdout(print => { are_all_approved = proposed.report(print) })
-  if are_all_approved { 0 } else { 1 }
+  if proposed.report() { 0 } else { 1 }
 }
 
 fn run(command: Command) -> u8 {

@@ -13,7 +13,7 @@ fn ask_everything(file: [u8]) {
 
   var proposed = Batch.new(stored)
   proposed.add_line("Cell\t3\tB")
-  _ = proposed.report(_ => {})
+  _ = proposed.decide()
   if stored.volumes.find(0, 3) is some(entry) { _ = holders(stored, entry) }
 }
 
