@@ -5,7 +5,7 @@ fn gaps_in(lines: [Str], library: Library?) -> List<(u32, u32)> {
   file = register_of(lines)
   stored = register.open(file)
   var finder = Finder.new(stored, library)
-  finder.gaps(stored, 0).map(gap => (gap.first, gap.last))
+  finder.gaps(0).map(gap => (gap.first, gap.last))
 }
 
 test "a run can be whole for the consortium, and broken for a library" {

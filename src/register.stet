@@ -260,6 +260,68 @@ pub proof fn every_volume_reads_back(
   }
 }
 
+// Listing a title gives its volumes in order, each with exactly its owners.
+pub proof fn every_run_reads_back(
+  stored: Register,
+  holdings: Holdings,
+  promises: Promises,
+  title: Size,
+) {
+  require stored.holds(holdings, promises), title < holdings.titles.size
+
+  spec volumes = holdings.titles[title].volumes
+  claim stored.titles.at(title) == holdings.titles[title].name
+  claim stored.volumes.run(title) succeeds
+  claim if stored.volumes.run(title) returns entries {
+    entries.size == volumes.size and every i, entry in entries {
+      entry.number == volumes[i].number
+        and stored.sets.owners(entry.set) == holdings.sets.lists()[volumes[i].set]
+    }
+  }
+
+  prove has_run(stored.volumes.rows(), stored.sets.rows(), holdings, promises, title)
+  if stored.volumes.run(title) returns entries {
+    entries_line_up(entries, stored.volumes.rows(), stored.sets.rows(), holdings, promises, title)
+    prove every i, entry in entries {
+      stored.sets.owners(entry.set) == holdings.sets.lists()[volumes[i].set]
+    } by {
+      set_table.owners_read_back(stored.sets, entry.set, holdings.sets.lists()[volumes[i].set])
+    }
+  }
+}
+
+proof fn entries_line_up(
+  entries: [Entry],
+  volumes: volume_table.Rows,
+  sets: set_table.Rows,
+  holdings: Holdings,
+  promises: Promises,
+  title: Size,
+) {
+  require title < holdings.titles.size, has_run(volumes, sets, holdings, promises, title)
+  require volume_table.are_in_order(entries)
+  require every entry: Entry { entries.has(entry) == volumes.has(title, entry) }
+
+  spec run = holdings.titles[title].volumes
+  claim entries.size == run.size
+  claim every i, entry in entries { is_entry_for(entry, run[i], title, sets, holdings, promises) }
+
+  prove every entry in entries {
+    any volume in run { is_entry_for(entry, volume, title, sets, holdings, promises) }
+  }
+
+  prove every volume in run {
+    any entry in entries { entry.number == volume.number }
+  }
+
+  same_members_sorted(
+    entries.map(entry => entry.number),
+    run.map(volume => volume.number),
+    (a, b) => a < b,
+  )
+  prove every i, entry in entries { entry.number == run[i].number }
+}
+
 // A library is found just if the holdings have it, and its number has its name.
 pub proof fn every_library_reads_back(
   stored: Register,

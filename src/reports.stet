@@ -31,7 +31,7 @@ pub fn list_gaps(
 ) {
   var finder = gaps.Finder.new(stored, library)
   for title in first_title..end_title {
-    ranges = finder.gaps(stored, title)
+    ranges = finder.gaps(title)
       .map(gap => if gap.first == gap.last { "{gap.first}" } else { "{gap.first}-{gap.last}" })
     if not ranges.is_empty() {
       print(concat([stored.titles.at(title), "\t{ranges.join(",")}\n"]))

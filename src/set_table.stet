@@ -61,7 +61,7 @@ spec fn Rows.reaches_root(self, set: Int, links: Int) -> Bool {
 }
 
 // A library is an owner if it's among the set's changes or its parent's owners, but not both.
-spec fn Rows.is_owner(self, set: Int, library: Library) -> Bool {
+pub spec fn Rows.is_owner(self, set: Int, library: Library) -> Bool {
   decreases max(set, 0)
 
   @has_row(set)
