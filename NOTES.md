@@ -20,7 +20,7 @@
 - A build is refused if a promise names a title that isn't in the holdings, since a misspelling would leave the real title unprotected. A promise may cover volumes that aren't listed.
 - A build is refused if its output is one of the files that it's told to read.
 - Volume numbers, minimums and the depth limit are whole numbers from 0 to 4,294,967,295. At depth 0, every set is stored whole.
-- Blank lines, a byte-order mark and CR LF endings are accepted. There are no headers or comments.
+- Blank lines and CR LF endings are accepted, and so is a byte-order mark at the start of any line, since files may have been joined. One inside a name is refused. There are no headers or comments.
 - A holdings line with no owners records a volume that exists but that nobody holds.
 - The consortium's run goes from a title's first listed volume to its last. A library's run goes from the first that it holds to the last.
 - A request for an unknown volume or library is refused, and so is a repeat of an approved one. The other requests are still decided.

@@ -30,6 +30,10 @@ pub fn name(field: [u8], what: Str) -> Str {
     if char.is_unsafe_to_print() {
       fail BadLine { reason: "the {what} has a control character" }
     }
+
+    if char == '\u{feff}' {
+      fail BadLine { reason: "the {what} has a byte-order mark in it" }
+    }
   }
 
   text

@@ -47,6 +47,7 @@ test "a bad line is refused with its reason" {
   expect reason_for("\t1\tYale") == "the title is empty"
   expect reason_for("Cell\t1\tYale,") == "the library's name is empty"
   expect reason_for("Ce\u{1b}ll\t1\tYale") == "the title has a control character"
+  expect reason_for(" \u{feff}Cell\t1\tYale") == "the title has a byte-order mark in it"
   expect reason_for(concat([[0xff], "\t1\tYale"])) == "the title isn't UTF-8"
 }
 

@@ -51,7 +51,10 @@ fn each_line<E>(file: cli.File?, handle: fn([u8]) fails BadLine | E) {
   var line_number = 0
   io.reader_or_stdin(file?.path()).each_line(line => {
     line_number += 1
-    if not line.trim().is_empty() { handle(line) }
+
+    // Files that were joined by `cat` have a byte-order mark where each one began.
+    unmarked = line.strip_prefix("\u{feff}") else line
+    if not unmarked.trim().is_empty() { handle(unmarked) }
   }) catch BadLine(bad) {
     fail Problem { message: "{file?.text() else "standard input"}:{line_number}: {bad.reason}" }
   }
