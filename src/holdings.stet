@@ -56,7 +56,7 @@ pub spec fn is_named(name: [u8], list: [Library], names: [[u8]]) -> Bool {
 // The lines so far. Libraries and sets have provisional numbers, in the order that they were read.
 pub type Reader {
   libraries: Set<List<u8>> = Set(),
-  spellings: Map<Text, Text> = Map(),  // Each library's name, by a key that ignores case.
+  spellings: Map<Text, Text> = Map(),  // Each library's name, by its appearance.
   titles: Map<List<u8>, List<Volume>> = Map(),
   sets: Pool = Pool.new(),
 
@@ -194,12 +194,22 @@ fn library_for(
 
   // One library under two spellings would count as two copies, and so could lose the last ones.
   text = fields.name(name, "library's name")
-  if spellings.put(unicode.name_key(text), text) is some(other) {
+  if spellings.put(appearance(text), text) is some(other) {
     fail BadLine { reason: "\"{text}\" and \"{other}\" look like one library, so spell them alike" }
   }
 
   libraries.add(name)
   Library(libraries.size - 1)
+}
+
+// Returns a key that ignores case, spacing, invisible characters and how an accent was typed.
+fn appearance(name: Str) -> Text {
+  var visible = ""
+  for char in name.chars {
+    if not unicode.is_default_ignorable(char) { visible.push_char(char) }
+  }
+
+  unicode.name_key(unicode.words(visible).join(" "))
 }
 
 pub fn Reader.finish(take self) -> Holdings {

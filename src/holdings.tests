@@ -55,4 +55,12 @@ test "one library can't count twice under two spellings" {
   expect reason_for("Cell\t1\tYale,YALE")
     == "\"YALE\" and \"Yale\" look like one library, so spell them alike"
   expect reason_for("Cell\t1\tQu\u{e9}bec,Que\u{301}bec").contains("look like one library")
+
+  spelling =
+    each("New  York", "New\u{a0}York", "New York\u{200b}", "New Y\u{ad}ork", "\u{2060} New York")
+  expect reason_for("Cell\t1\tNew York,{spelling}").contains("look like one library")
+}
+
+test "libraries whose names look different stay apart" {
+  expect reason_for("Cell\t1\tNew York,Newyork,New York 2,Quebec,Qu\u{e9}bec") == "accepted"
 }
