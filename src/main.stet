@@ -93,7 +93,7 @@ fn consult(file: cli.File, answer: fn(Register) -> u8 fails Damaged | Problem | 
 }
 
 fn who(stored: Register, title: Str, volume: u32) -> u8 {
-  index = stored.titles.find(title) else return report_unknown("title", title)
+  index = stored.titles.find(title.trim()) else return report_unknown("title", title)
   entry =
     stored.volumes.find(index, volume) else return report(1, "\"{title}\" has no volume {volume}")
   io.with_stdout(print => print(reports.holders(stored, entry)))
@@ -103,12 +103,12 @@ fn who(stored: Register, title: Str, volume: u32) -> u8 {
 fn list_gaps(stored: Register, options: GapOptions) -> u8 {
   var first_title: Size = 0, end_title = stored.titles.size(), library: Library? = none
   if options.title is some(title) {
-    first_title = stored.titles.find(title) else return report_unknown("title", title)
+    first_title = stored.titles.find(title.trim()) else return report_unknown("title", title)
     end_title = first_title + 1
   }
 
   if options.library is some(name) {
-    library = stored.find_library(name) else return report_unknown("library", name)
+    library = stored.find_library(name.trim()) else return report_unknown("library", name)
   }
 
   io.with_stdout(print => reports.list_gaps(stored, first_title, end_title, library, print))

@@ -60,6 +60,13 @@ test "gaps lists the broken runs" with scenarios {
   })
 }
 
+test "the spaces around a name on the command line are dropped, as in a file" with scenarios {
+  with_register(() => {
+    expect run_command("who reg ' Cell ' 6").stdout == "2 copies, minimum 2\nDuke\nYale\n"
+    expect run_command("gaps reg --title 'Cell ' --library ' Yale'").stdout == "Cell\t3-5\n"
+  })
+}
+
 test "check decides requests in order, and says why it refuses one" with scenarios {
   requests = """
     Cell\t1\tYale
