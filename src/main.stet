@@ -48,16 +48,32 @@ data Problem { message: Text }
 
 // Passes each line that isn't blank to `handle`. With no file, it reads standard input.
 fn each_line<E>(file: cli.File?, handle: fn([u8]) fails BadLine | E) {
+  each_line_of(io.reader_or_stdin(file?.path()), file?.text() else "standard input", handle)
+}
+
+fn each_line_of<E>(take input: io.Reader, name: Str, handle: fn([u8]) fails BadLine | E) {
   var line_number = 0
-  io.reader_or_stdin(file?.path()).each_line(line => {
+  input.each_line(line => {
     line_number += 1
 
     // Files that were joined by `cat` have a byte-order mark where each one began.
     unmarked = line.strip_prefix("\u{feff}") else line
     if not unmarked.trim().is_empty() { handle(unmarked) }
   }) catch BadLine(bad) {
-    fail Problem { message: "{file?.text() else "standard input"}:{line_number}: {bad.reason}" }
+    fail Problem { message: "{name}:{line_number}: {bad.reason}" }
   }
+}
+
+// Standard input may have been redirected from the file that the register would replace.
+fn open_holdings(input: cli.FileOrDash, out: cli.File) -> io.Reader {
+  if input.file() is some(named) { return io.reader(named.path()) }
+
+  file = io.open_stdin() else return io.stdin()
+  if io.stat(out.path()) is some(stat) and stat.is_same_file(file.stat()) {
+    fail Problem { message: "standard input: the register would overwrite this input" }
+  }
+
+  file.into_reader()
 }
 
 fn build_register(inputs: [cli.FileOrDash], options: BuildOptions) {
@@ -68,7 +84,14 @@ fn build_register(inputs: [cli.FileOrDash], options: BuildOptions) {
   }
 
   var reader = holdings.Reader.new()
-  for input in inputs { each_line(input.file(), line => reader.add_line(line)) }
+  for input in inputs {
+    each_line_of(
+      open_holdings(input, options.out),
+      input.file()?.text() else "standard input",
+      line => reader.add_line(line),
+    )
+  }
+
   held = reader.finish()
 
   var promised = Promises.new(options.minimum)

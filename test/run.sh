@@ -9,3 +9,13 @@ printf 'Cell\t1\tBrown,Yale\nCell\t3\tYale\n' > held
 # A register that's rebuilt from its own dump is the same file.
 "$PROGRAM" dump first.lcr | "$PROGRAM" build - --minimum 1 --out second.lcr
 cmp first.lcr second.lcr
+
+# Holdings can be redirected from a file, unless the register would replace it.
+"$PROGRAM" build - --minimum 1 --out second.lcr < held
+cmp first.lcr second.lcr
+cp held only-copy
+code=0
+"$PROGRAM" build - --minimum 1 --out only-copy < only-copy 2> message || code=$?
+test "$code" = 2
+grep -q 'standard input: the register would overwrite this input' message
+cmp held only-copy
