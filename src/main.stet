@@ -13,6 +13,11 @@ import ./promises { Promises }
 import ./register { NotARegister, Register }
 import ./reports
 
+// The only way that a file changes is by one save of all that a finished build returned. So a
+// build that fails earlier leaves the old register alone, and so does every other command.
+claim before io.save(_, bytes) { last build.build returned file and bytes == file }
+claim never uses files except [files.read, io.save]
+
 // Keeps a compact register of which libraries hold which journal volumes.
 data Options { command: Command }
 
@@ -77,6 +82,10 @@ fn open_holdings(input: cli.FileOrDash, out: cli.File) -> io.Reader {
 }
 
 fn build_register(inputs: [cli.FileOrDash], options: BuildOptions) {
+  claim before build.build(_, promises, depth_limit) {
+    promises.everywhere == options.minimum and depth_limit == options.depth
+  }
+
   for input in inputs.map(each => each.file()) + [options.promises] {
     if input is some(file) and io.is_same_file(file.path(), options.out.path()) {
       fail Problem { message: "{file.text()}: the register would overwrite this input" }
@@ -140,12 +149,20 @@ fn list_gaps(stored: Register, options: GapOptions) -> u8 {
 
 // Nothing is decided unless every line can be read, since a skipped one would lose its priority.
 fn check(stored: Register, requests: cli.File?) -> u8 {
+  claim Batch.report.calls.size <= 1
+  claim before Batch.report(_) { each_line returned _ }
+  claim if succeeds {
+    last Batch.report returned are_all_approved and (result == 0) == are_all_approved
+  }
+
   var proposed = Batch.new(stored)
   each_line(requests, line => proposed.add_line(line))
   if proposed.report() { 0 } else { 1 }
 }
 
 fn run(command: Command) -> u8 {
+  claim io.save.calls.size <= if command is :build(_, _) { 1 } else { 0 }
+
   match command {
     :build(inputs, options) => {
       build_register(inputs, options)

@@ -103,6 +103,8 @@ pub fn Names.list(self) -> List<[u8]> {
 }
 
 pub fn Names.find(self, name: [u8]) -> Size? {
+  claim terminates
+
   // Two names never get the same number, even in a forged file.
   claim if succeeds and result is some(index) { @at(index) == name }
 

@@ -180,6 +180,7 @@ fn lay_out_volumes(
 // later call meets something impossible.
 pub fn open(file: [u8]) -> Register {
   claim never panics
+  claim terminates
   claim if succeeds { has_checksum(file) }
   claim if has_checksum(file) and parse(file[signature.size..file.size - 4]) is some(parts) {
     succeeds
@@ -206,11 +207,19 @@ pub fn open(file: [u8]) -> Register {
 }
 
 pub fn Register.find_library(self, name: [u8]) -> Library? {
+  claim never panics
+  claim terminates
+
+  // Two names never count as the same library, even in a forged file.
+  claim if succeeds and result is some(library) { @libraries.at(library) == name }
+
   Library.of(try @libraries.find(name)) else fail Damaged {}
 }
 
 // Returns a volume's owners and its minimum, or none if the title has no such volume.
 pub fn Register.stock(self, title: Size, number: VolumeNumber) -> Stock? {
+  claim never panics
+  claim terminates
   claim if succeeds and result is some(stock) { is_rising(stock.owners) }
 
   entry = try @volumes.find(title, number)

@@ -271,6 +271,7 @@ pub fn SetTable.change_count(self) -> Size { @changes.size }
 // the tree, and meets the one long list last.
 pub fn SetTable.owners(self, set: Size) -> List<Library> {
   claim never panics
+  claim terminates
   claim if succeeds { is_rising(result) }
   claim succeeds == @rows().reaches_root(set, @depth_limit)
   claim if succeeds { @rows().stores(set, result, @depth_limit) }

@@ -322,6 +322,7 @@ proof fn only_one_stretch(rows: Rows, title: Int, after: Int, entry: Entry) {
 pub fn VolumeTable.run(self, title: Size) -> List<Entry> {
   spec is_readable = @rows().are_sound() and title < @rows().title_ends.size
   claim never panics
+  claim terminates
   claim if succeeds { are_in_order(result) }
   claim if is_readable {
     succeeds and every entry: Entry { result.has(entry) == @rows().has(title, entry) }
