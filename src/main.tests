@@ -1,7 +1,8 @@
 // These tests run the real main on a simulated machine.
+import codec
 import server/scenarios {
-  CommandResult, check_all_or_nothing, check_concurrent, read_file, run_command, start_command,
-  write_file,
+  CommandResult, check_all_or_nothing, check_concurrent, read_file, read_file_bytes, run_command,
+  start_command, write_file,
 }
 
 const sample_holdings = """
@@ -184,6 +185,40 @@ test "a damaged register is refused, and so is another kind of file" with scenar
     expect run_command("dump held") == refused("held: this isn't a register")
     write_file("reg", "LASTCOP\u{1}and then something else")
     expect run_command("dump reg") == refused("reg: the register is damaged")
+  })
+}
+
+test "no command answers from a register that has one bit wrong" with scenarios {
+  with_register(() => {
+    var file = read_file_bytes("reg") else panic("no register")
+    file[file.size / 2] ^= 1
+    write_file("reg", file)
+    for command in ["who reg Cell 1", "gaps reg", "check reg -", "dump reg", "stats reg"] {
+      expect run_command(command, input: "Cell\t1\tYale\n")
+        == refused("reg: the register is damaged")
+    }
+  })
+}
+
+// The sample register, as the first version saved it. The proofs show that the writer and the
+// reader agree, so they wouldn't notice a change to both that misread the files that people have.
+const saved_register = """
+  4c415354434f500104050000000000000004000000000000000a40c800000000000000001142726f776e44756b655269
+  636559616c65020400000000000000040000000000000009e000000000000000001243656c6c4e617475726520506879
+  736963730805000000000000000003000000000000000a80460000000000000000050000000000000000030000000000
+  00000a884600000000000000000400000000000000000200000000000000098d00000000000000000204000000000000
+  0001000000000000000902000000000000000005010000000000000003000000000000000a880a000000000000000005
+  020000000000000001000000000000000902000000000000000005010000000000000003000000000000000a88580000
+  00000000000006000000000000000003000000000000000b6384010000000000000000c729585b
+  """
+
+test "a register that an earlier version saved still reads the same" with scenarios {
+  with_register(() => {
+    write_file("saved", codec.from_hex(saved_register.replace("\n", "")) else panic("not hex"))
+    expect run_command("dump saved") == CommandResult { stdout: sample_holdings }
+    expect run_command("who saved Cell 2").stdout.starts_with("4 copies, minimum 3\n")
+    expect run_command("who saved Cell 6").stdout.starts_with("2 copies, minimum 2\n")
+    expect run_command("stats saved").stdout.ends_with("depth\t3\ndepth limit\t8\n")
   })
 }
 
