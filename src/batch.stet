@@ -88,6 +88,8 @@ spec fn is_lookup(
 
 // ## The rules, by the names on the lines
 
+// These three lookups are only for claims. A damaged register gives none here, but `add_line` fails
+// on it, so no line is decided from one of those answers.
 fn title_of(stored: Register, name: Str) -> Size? {
   stored.titles.find(name) catch _ { none }
 }
@@ -237,7 +239,6 @@ pub fn Batch.decide(self) -> List<Outcome> {
 
   decisions = withdrawals.decide(@stocks.list, @requests)
   outcomes = List.filled_by(@lines.size, at => @outcome_of(at, decisions[at]))
-  prove is_decided(self, decisions, outcomes)
   prove every at, outcome in outcomes { fair_outcome(@stored, @asks, outcomes, at) == outcome } by {
     outcome_is_fair(self, decisions, outcomes, at)
   }

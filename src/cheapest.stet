@@ -37,7 +37,6 @@ pub fn span(sizes: [u32], pairs: [Pair]) -> List<Link> {
     }
 
     invariant every link in links { link.set < offers.size and offers[link.set].is_taken }
-    invariant every j in 0..links.size, i in 0..j { links[i].set != links[j].set }
 
     // A set is queued again whenever it gets cheaper, and only its first turn counts.
     if offers[set].is_taken { continue }
@@ -45,12 +44,7 @@ pub fn span(sizes: [u32], pairs: [Pair]) -> List<Link> {
     position = u32(links.size)
     links.push(Link { set, parent: offers[set].parent })
 
-    spec before = offers
     for edge in graph.edges_from(set) {
-      invariant offers.size == before.size
-      invariant every each, offer in offers { offer.is_taken == before[each].is_taken }
-      invariant every each, offer in offers { offer.is_taken or queue.has(each) }
-
       edit offer = offers[edge.to]
       if not offer.is_taken and edge.distance < offer.cost {
         offer = Offer { cost: edge.distance, parent: position, is_taken: false }

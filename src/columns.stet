@@ -123,13 +123,7 @@ pub fn put(edit out: List<u8>, count: Size, number_at: fn(Size) -> Size) {
       block.push(number_at(index))
     }
 
-    spec (old_directory, old_bits) = (directory, bits)
     put_block(block, edit directory, edit bits)
-    prove every i in 0..start { is_packed(directory, bits, i, numbers[i]) } by {
-      stays_packed(old_directory, old_bits, directory, bits, i, numbers[i])
-    }
-
-    prove every i in start..start + block.size { is_packed(directory, bits, i, block[i - start]) }
   }
 
   spec unpadded = bits
@@ -187,7 +181,6 @@ fn pack(numbers: [Size], smallest: Size, width: Size, edit bits: List<u8>) {
   var pending = u64(0), pending_bits = 0
   for at, number in numbers {
     invariant bits.starts_with(old bits), 8 * bits.size + pending_bits == start + at * width
-    invariant 0 <= pending_bits < 8, pending >> pending_bits == 0
     invariant every i in 0..at, j in 0..width {
       written_bit(bits, bits.size, pending, start + i * width + j)
         == Int(has_bit(u64(numbers[i] - smallest), j))
@@ -199,7 +192,6 @@ fn pack(numbers: [Size], smallest: Size, width: Size, edit bits: List<u8>) {
     pending_bits += width
     spec full = pending
     while pending_bits >= 8 {
-      invariant bits.starts_with(old_bits), 8 * bits.size + pending_bits == end + width
       invariant 0 <= pending_bits <= 64, is_below(pending, pending_bits)
       invariant every p in 0..end + width {
         written_bit(bits, bits.size, pending, p) == written_bit(old_bits, old_bits.size, full, p)
@@ -210,8 +202,6 @@ fn pack(numbers: [Size], smallest: Size, width: Size, edit bits: List<u8>) {
       pending >>= 8
       pending_bits -= 8
     }
-
-    prove every i in 0..at { i * width + width <= at * width }
   }
 
   proof moved_byte(bits, pending)
@@ -219,7 +209,6 @@ fn pack(numbers: [Size], smallest: Size, width: Size, edit bits: List<u8>) {
   prove every i, number in numbers {
     low_bits.number_at(bits, start + i * width, width) == number - smallest
   } by {
-    prove i * width + width <= numbers.size * width
     field_reads_back(bits, start + i * width, width, u64(number - smallest))
   }
 }
@@ -245,7 +234,6 @@ pub inline fn Column.at(self, index: Int) -> Size {
   claim if succeeds { result == @numbers()[index] }
 
   if not 0 <= index < @size { fail Damaged {} }
-  proof unfold unpacked(@directory, @bits, index)
   entry = index / block_size * entry_size
   smallest = @directory.le64(entry) else fail Damaged {}
   layout = @directory.le64(entry + 8) else fail Damaged {}

@@ -74,8 +74,6 @@ pub fn Finder.gaps(edit self, title: Size) -> List<Gap> {
   entries = @stored.volumes.run(title)
   var held = List<VolumeNumber>()
   for at, entry in entries {
-    invariant identical(@stored, old @stored), @library == old @library
-    invariant is_rising(held)
     invariant every number: VolumeNumber {
       held.has(number) == any each in entries[..at] { each.number == number and @counts(each.set) }
     }

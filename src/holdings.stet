@@ -152,8 +152,6 @@ fn Reader.set_for(edit self, field: [u8]) -> SetNumber {
       spec done = field.parts(',').size - _rest.remaining().size
 
       invariant keeps_numbers(old @libraries, @libraries)
-      invariant identical(@titles, old @titles), identical(@sets, old @sets)
-      invariant @last_set == old @last_set, @last_field == old @last_field
       invariant 0 <= done, _rest.remaining() == field.parts(',')[done..], @scratch.size == done
       invariant every i in 0..done {
         @libraries.position(field.parts(',')[i].trim()) == Int(@scratch[i])
@@ -230,7 +228,6 @@ pub fn Reader.finish(take self) -> Holdings {
   sorted_titles = by_name(titles)
   spec entries = sorted_titles
   for at, entry in take sorted_titles {
-    invariant merger.provisional.lists() == provisional, merger.renumbered == numbers
     invariant merged.size == at
     invariant every i in 0..at {
       merged[i].name == entries[i].0

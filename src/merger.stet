@@ -85,7 +85,6 @@ pub fn Merger.volumes(edit self, take lines: List<Volume>) -> List<Volume> {
   var sorted = take lines, volumes = List<Volume>(), start = 0
   sorted.sort_by(line => line.number)
   while start < sorted.size {
-    invariant @extends(old self), 0 <= start <= sorted.size
     invariant every volume in volumes, i in start..sorted.size { volume.number < sorted[i].number }
     invariant every j in 0..volumes.size, i in 0..j { volumes[i].number < volumes[j].number }
     invariant every i in 0..start {
@@ -95,8 +94,6 @@ pub fn Merger.volumes(edit self, take lines: List<Volume>) -> List<Volume> {
     invariant every volume in volumes {
       is_sum(volume, @sets.lists(), sorted, @provisional.lists(), @renumbered)
     }
-
-    invariant every i in 0..start, j in start..sorted.size { sorted[i].number < sorted[j].number }
 
     number = sorted[start].number
     var end = start + 1

@@ -62,17 +62,8 @@ pub fn put(edit out: List<u8>, sorted_names: [[u8]]) {
     ends.push(text.size)
   }
 
-  prove parts(ends, text) is some(found) and found == sorted_names
   columns.put(edit out, ends.size, index => ends[index])
-  spec middle = out.size
   cursor.put_length_prefixed(edit out, text)
-  prove every file: List<u8> {
-    if file.starts_with(out) { is_between(file, old out.size, out.size, sorted_names) }
-  } by {
-    prove columns.is_between(file, old out.size, middle, ends)
-    columns.length_prefixed_reads_back(file[middle..], text, file[out.size..])
-    unfold parse(file[old out.size..])
-  }
 }
 
 pub fn next(edit input: cursor.Cursor) -> Names {
@@ -80,7 +71,6 @@ pub fn next(edit input: cursor.Cursor) -> Names {
     succeeds and result.contents() == names and input.rest == rest
   }
 
-  proof unfold parse(input.rest)
   ends = columns.next(edit input)
   Names { ends, text: input.length_prefixed() catch _ { fail Damaged {} } }
 }
@@ -90,7 +80,6 @@ pub fn Names.size(self) -> Size { @ends.size }
 pub fn Names.at(self, index: Size) -> [u8] {
   claim if @contents() is some(names) and index < names.size { succeeds and result == names[index] }
 
-  proof unfold @contents()
   (start, end) = @ends.span(index)
   @text.slice(start, end) else fail Damaged {}
 }

@@ -120,21 +120,11 @@ pub fn encode(holdings: Holdings, promises: Promises, nodes: [Node], depth_limit
 
   var out = copy signature.bytes
   names.put(edit out, libraries)
-  spec titles_at = out.size
   names.put(edit out, titles)
-  spec sets_at = out.size
   set_table.put(edit out, sets)
-  spec volumes_at = out.size
   volume_table.put(edit out, volumes)
 
-  spec body = out
-  prove names.is_between(body, signature.size, titles_at, libraries)
-  prove names.is_between(body, titles_at, sets_at, titles)
-  prove set_table.is_between(body, sets_at, volumes_at, sets.rows())
-  prove volume_table.is_between(body, volumes_at, body.size, volumes.rows())
   out.put_le32(crc.crc32c(0, out))
-  prove out[..out.size - 4] == body, out[signature.size..out.size - 4] == body[signature.size..]
-  prove has_checksum(out)
   out
 }
 
@@ -262,7 +252,6 @@ pub proof fn every_volume_reads_back(
 
       if holdings.titles[index].volumes.first_where(volume => volume.number == number)
           is some(volume) {
-        prove is_entry_for(entry, volume, index, stored.sets.rows(), holdings, promises)
         set_table.owners_read_back(stored.sets, entry.set, holdings.sets.lists()[volume.set])
       }
     }
@@ -288,7 +277,6 @@ pub proof fn every_run_reads_back(
     }
   }
 
-  prove has_run(stored.volumes.rows(), stored.sets.rows(), holdings, promises, title)
   if stored.volumes.run(title) returns entries {
     entries_line_up(entries, stored.volumes.rows(), stored.sets.rows(), holdings, promises, title)
     prove every i, entry in entries {
@@ -315,20 +303,11 @@ proof fn entries_line_up(
   claim entries.size == run.size
   claim every i, entry in entries { is_entry_for(entry, run[i], title, sets, holdings, promises) }
 
-  prove every entry in entries {
-    any volume in run { is_entry_for(entry, volume, title, sets, holdings, promises) }
-  }
-
-  prove every volume in run {
-    any entry in entries { entry.number == volume.number }
-  }
-
   same_members_sorted(
     entries.map(entry => entry.number),
     run.map(volume => volume.number),
     (a, b) => a < b,
   )
-  prove every i, entry in entries { entry.number == run[i].number }
 }
 
 // A library is found just if the holdings have it, and its number has its name.

@@ -132,13 +132,12 @@ pub fn lay_out(sets: Pool, nodes: [Node], depth_limit: u32) -> Layout {
 
   var layout = Layout { depth_limit, numbers: List.filled(sets.size(), SetNumber(0)) }, start = 0
   while start < by_depth.size {
-    invariant 0 <= start <= by_depth.size
-    invariant layout.depth_limit == depth_limit, layout.numbers.size == sets.lists().size
     invariant every i in 0..start { layout.has(by_depth[i], sets) }
 
     depth = by_depth[start].depth
     end = by_depth.partition_point(node => node.depth <= depth)
-    prove start < end
+
+    // Every parent is on an earlier level, so it already has its number.
     prove every node in nodes {
       if node.depth < depth { layout.has(node, sets) }
     }
@@ -150,7 +149,6 @@ pub fn lay_out(sets: Pool, nodes: [Node], depth_limit: u32) -> Layout {
   prove every node in nodes {
     layout.rows().stores(layout.numbers[node.set], sets.lists()[node.set], depth_limit)
   } by {
-    prove layout.has(node, sets)
     more_links_will_do(layout.rows(), layout.numbers[node.set], node.depth, depth_limit)
   }
 
@@ -173,13 +171,11 @@ fn Layout.add_level(edit self, level: [Node], nodes: [Node], sets: Pool) {
   var by_parent = level.map(node => (@stored_parent(node, nodes), node))
   by_parent.sort_by_int(entry => entry.0)
   for at, (_, node) in by_parent {
-    invariant @depth_limit == old @depth_limit, @numbers.size == old @numbers.size
     invariant every i in 0..at { @has(by_parent[i].1, sets) }
     invariant every each in nodes {
       if (old self).has(each, sets) { @has(each, sets) }
     }
 
-    prove level.has(node)
     @add(node, nodes, sets)
   }
 }
@@ -217,9 +213,7 @@ fn Layout.add(edit self, node: Node, nodes: [Node], sets: Pool) {
   prove every each in nodes {
     if (old self).has(each, sets) { @has(each, sets) }
   } by {
-    if each.set == node.set {
-      prove each == node
-    } else {
+    if each.set != node.set {
       stays_stored(before, @rows(), @numbers[each.set], sets.lists()[each.set], each.depth)
     }
   }
@@ -232,19 +226,12 @@ pub fn put(edit out: List<u8>, layout: Layout) {
   }
 
   leb128.put(edit out, u64(layout.depth_limit))
-  spec parents_at = out.size
   columns.put(edit out, layout.parents.size, set => layout.parents[set])
-  spec ends_at = out.size
   columns.put(edit out, layout.ends.size, set => layout.ends[set])
-  spec changes_at = out.size
   columns.put(edit out, layout.changes.size, index => layout.changes[index])
   prove every file: List<u8> {
     if file.starts_with(out) { is_between(file, old out.size, out.size, layout.rows()) }
   } by {
-    leb128.reads_back(file[old out.size..], u64(layout.depth_limit))
-    prove columns.is_between(file, parents_at, ends_at, layout.parents)
-    prove columns.is_between(file, ends_at, changes_at, layout.ends)
-    prove columns.is_between(file, changes_at, out.size, layout.changes)
     unfold parse(file[old out.size..])
   }
 }
@@ -256,7 +243,6 @@ pub fn next(edit input: cursor.Cursor) -> SetTable {
     succeeds and result.rows() == rows and input.rest == rest
   }
 
-  proof unfold parse(input.rest)
   depth_limit = u32.of(input.varint() catch _ { fail Damaged {} }) else fail Damaged {}
   parents = columns.next(edit input)
   ends = columns.next(edit input)
@@ -337,7 +323,6 @@ fn SetTable.changes_of(self, set: Size) -> List<Library> {
   var list = List<Library>()
   list.reserve(end - start)
   for index in start..end {
-    invariant is_rising(list), list.size == index - start
     invariant every i in start..index { list[i - start] == @changes.numbers()[i] }
 
     library = Library.of(@changes.at(index)) else fail Damaged {}

@@ -48,8 +48,6 @@ pub fn span(sets: Pool, pairs: [Pair], depth_limit: u32) -> List<Node> {
   var nodes = List<Node>()
   for position, link in links {
     invariant nodes.size == position
-    invariant every i in 0..position { nodes[i].set == links[i].set }
-    invariant every node in nodes { is_linked(node, nodes) and node.depth <= depth_limit }
 
     node = best_node(sets, link, branches[position], nodes, depth_limit)
     nodes.push(node)

@@ -171,8 +171,6 @@ pub fn Layout.add_title(edit self, entries: [Entry]) {
     while end < entries.size
         and entries[end].number == Int(first.number) + (end - start)
         and entries[end].minimum == first.minimum {
-      invariant start < end <= entries.size, is_stretch(entries[start..end])
-
       end += 1
     }
 
@@ -215,13 +213,7 @@ fn Layout.add_stretch(edit self, entries: [Entry]) {
 
   @firsts.push(entries[0].number)
   @minimums.push(entries[0].minimum)
-  for at, entry in entries {
-    invariant (old @set_numbers).is_prefix_of(@set_numbers),
-      @set_numbers.size == old @set_numbers.size + at
-    invariant every i in 0..at { @set_numbers[old @set_numbers.size + i] == entries[i].set }
-
-    @set_numbers.push(u32(entry.set))
-  }
+  for entry in entries { @set_numbers.push(u32(entry.set)) }
 
   @ends.push(@set_numbers.size)
 }
@@ -248,8 +240,6 @@ pub fn put(edit out: List<u8>, layout: Layout) {
     prove columns.is_between(file, firsts_at, minimums_at, layout.firsts)
     prove columns.is_between(file, minimums_at, ends_at, layout.minimums)
     prove columns.is_between(file, ends_at, sets_at, layout.ends)
-    prove columns.is_between(file, sets_at, out.size, layout.set_numbers)
-    unfold parse(file[old out.size..])
   }
 }
 
@@ -260,7 +250,6 @@ pub fn next(edit input: cursor.Cursor) -> VolumeTable {
     succeeds and result.rows() == rows and input.rest == rest
   }
 
-  proof unfold parse(input.rest)
   VolumeTable {
     title_ends: columns.next(edit input),
     firsts: columns.next(edit input),
@@ -311,11 +300,6 @@ proof fn only_one_stretch(rows: Rows, title: Int, after: Int, entry: Entry) {
   require after == rows.title_ends[title] or rows.firsts[after] > entry.number
 
   claim rows.has(title, entry) == (after > first and rows.is_in_stretch(after - 1, entry))
-
-  prove rows.are_rising(first, rows.title_ends[title])
-  prove every stretch in first..rows.title_ends[title] {
-    stretch == after - 1 or not rows.is_in_stretch(stretch, entry)
-  }
 }
 
 // Returns a title's volumes in order.

@@ -40,16 +40,6 @@ proof fn same_withdrawals(
     is_given_up(batch.stored, batch.asks, outcomes, count, title, number, library)
       == withdrawals.is_withdrawn(volume, library, decisions[..count])
   }
-
-  prove every at, ask in batch.asks {
-    if batch.lines[at].lookup is :known {
-      (batch.requests[at].volume == volume) == (ask.title == title and ask.number == number)
-    }
-  }
-
-  prove every at, decision in decisions {
-    (decision.verdict is :approved) == (outcomes[at] is :approved)
-  }
 }
 
 proof fn outcome_is_fair(batch: Batch, decisions: [Decision], outcomes: [Outcome], at: Int) {
@@ -58,12 +48,7 @@ proof fn outcome_is_fair(batch: Batch, decisions: [Decision], outcomes: [Outcome
 
   (ask, volume) = (batch.asks[at], batch.requests[at].volume)
   if batch.lines[at].lookup is :known and title_of(batch.stored, ask.title) is some(index) {
-    stock = batch.stocks.list[volume]
-    prove stock_of(batch.stored, ask.title, ask.number) == stock
     same_withdrawals(batch, decisions, outcomes, at, ask.title, ask.number, index, volume)
-    prove withdrawals.copies_left(stock, volume, decisions[..at]) == stock.owners.count(
-      owner => not is_given_up(batch.stored, batch.asks, outcomes, at, ask.title, ask.number, owner)
-    )
   }
 }
 

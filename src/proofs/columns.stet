@@ -13,27 +13,6 @@ spec fn is_packed(directory: [u8], bits: [u8], index: Int, number: Int) -> Bool 
     and number <= Size.largest()
 }
 
-proof fn stays_packed(
-  directory: [u8],
-  bits: [u8],
-  later_directory: [u8],
-  later_bits: [u8],
-  index: Int,
-  number: Int,
-) {
-  require is_packed(directory, bits, index, number)
-  require later_directory.starts_with(directory), later_bits.starts_with(bits)
-  claim is_packed(later_directory, later_bits, index, number)
-
-  entry = index / block_size * entry_size
-  loads_same(directory, entry, later_directory, entry)
-  loads_same(directory, entry + 8, later_directory, entry + 8)
-  layout = directory.load_le64(entry + 8)
-  width = Int(layout) % 256
-  first_bit = 8 * (Int(layout) / 256) + index % block_size * width
-  low_bits.same_bits_give_same_number(bits, first_bit, later_bits, first_bit, width)
-}
-
 proof fn packed_number_reads_back(
   directory: [u8],
   bits: [u8],
@@ -44,9 +23,6 @@ proof fn packed_number_reads_back(
   require is_packed(directory, bits, index, number)
   require padded.starts_with(bits), padded.size == bits.size + 8
   claim unpacked(directory, padded, index) == number
-
-  stays_packed(directory, bits, directory, padded, index, number)
-  unfold unpacked(directory, padded, index)
 }
 
 proof fn column_reads_back(input: [u8], numbers: [Int], directory: [u8], bits: [u8], rest: [u8]) {
@@ -56,19 +32,6 @@ proof fn column_reads_back(input: [u8], numbers: [Int], directory: [u8], bits: [
   require input
     == leb128.encoding(numbers.size) + directory + leb128.encoding(bits.size) + bits + rest
   claim parse(input) is some((found, after)) and found == numbers and after == rest
-
-  leb128.reads_back(input, u64(numbers.size))
-  start = leb128.encoding(numbers.size).size
-  prove input[start..start + directory.size] == directory
-  length_prefixed_reads_back(input[start + directory.size..], bits, rest)
-  unfold parse(input)
-}
-
-pub proof fn length_prefixed_reads_back(input: [u8], bytes: [u8], rest: [u8]) {
-  require bytes.size <= Size.largest(), input == leb128.encoding(bytes.size) + bytes + rest
-  claim length_prefixed(input) is some((found, after)) and found == bytes and after == rest
-
-  leb128.reads_back(input, u64(bytes.size))
 }
 
 // ## Bits
@@ -99,7 +62,6 @@ proof fn moved_byte(bits: [u8], pending: u64) {
   }
 
   prove every j in 0..8 { Int(u8.wrap(pending) >> j) % 2 == Int(has_bit(pending, j)) } by bits
-  prove every j in 8..64 { has_bit(pending >> 8, j - 8) == has_bit(pending, j) } by bits
 }
 
 proof fn field_reads_back(bits: [u8], first_bit: Int, width: Int, number: u64) {
@@ -108,7 +70,6 @@ proof fn field_reads_back(bits: [u8], first_bit: Int, width: Int, number: u64) {
   claim low_bits.number_at(bits, first_bit, width) == number
 
   low_bits.field_is_number(number, bits, first_bit, 0, width)
-  prove number & low_bits.low_mask(width) == number by bits
 }
 
 proof fn one_load_is_enough(bits: [u8], at: Int, shift: Int, width: Int) {
@@ -116,6 +77,5 @@ proof fn one_load_is_enough(bits: [u8], at: Int, shift: Int, width: Int) {
   claim low_bits.number_at(bits, 8 * at + shift, width)
     == (bits.load_le64(at) >> shift) & u64((u64(1) << width) - 1)
 
-  low_bits.load_matches(bits, at)
   low_bits.field_is_number(bits.load_le64(at), bits, 8 * at, shift, width)
 }

@@ -20,14 +20,10 @@ proof fn same_owners(
     line.number == volume.number and is_in_set(name, line.set, provisional, libraries)
   }
 
-  unfold is_named(name, lists[volume.set], names)
   if libraries.position(name) is some(position) {
-    prove names[renumbered[position]] == name
     prove every line in lines {
       is_in_set(name, line.set, provisional, libraries)
         == gives(provisional, renumbered, line.set, renumbered[position])
     }
-
-    prove is_named(name, lists[volume.set], names) == lists[volume.set].has(renumbered[position])
   }
 }

@@ -20,11 +20,6 @@ proof fn keeps_owners(rows: Rows, later: Rows, set: Int, links: Int) {
   claim later.reaches_root(set, links)
   claim every library: Library { later.is_owner(set, library) == rows.is_owner(set, library) }
 
-  prove later.has_row(set), later.parents[set] == rows.parents[set]
-  prove every library: Library {
-    later.is_changed(set, library) == rows.is_changed(set, library)
-  }
-
   if rows.parents[set] > 0 { keeps_owners(rows, later, rows.parents[set] - 1, links - 1) }
 }
 
@@ -58,10 +53,6 @@ proof fn new_row_is_stored(
   if stored_parent != 0 {
     stays_stored(rows, later, stored_parent - 1, parent_list, links - 1)
   }
-
-  prove every i, change in changes { later.changes[rows.changes.size + i] == change }
-  prove later.has_row(set)
-  prove every library: Library { later.is_changed(set, library) == changes.has(library) }
 }
 
 proof fn more_links_will_do(rows: Rows, set: Int, links: Int, more: Int) {
