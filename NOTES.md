@@ -4,6 +4,7 @@
 - **Does an approval change the register?** It doesn't: the spec only says that the command reports. So "taken together" means the requests in one file. Two files that are checked separately can each be given the same spare copy. Keep every approved request at the top of the file until the register has been rebuilt without those copies.
 - **Can a library count for two copies of a volume?** No. The spec stores sets of owners, so each owner is one copy, however often it's listed. That can only refuse too much.
 - **Where does a volume's minimum come from?** From one minimum for the whole consortium, which has to be given, and from promises that raise it for some volumes. Where several apply, the highest wins.
+- **Are "Cell" and "cell" one title?** No. Titles are matched exactly, so each has its own copies and promises, and a promise for one leaves the other at the consortium's minimum. Only libraries' names are checked for being alike.
 - **Whose runs have gaps?** Either the consortium's or one library's. A run is one title's volumes, which are numbered with whole numbers.
 
 ## Rules that must always hold
