@@ -180,6 +180,22 @@ test "a build that's refused says why, and changes nothing" with scenarios {
   })
 }
 
+test "an option that's given twice is refused, since one value would be ignored" with scenarios {
+  with_register(() => {
+    write_file("later", "Nature Physics\t*\t3\n")
+    for (command, option) in [
+      ("build held --minimum 2 --promises promised --promises later -o reg", "--promises"),
+      ("build held --minimum 3 --minimum 1 -o reg", "--minimum"),
+      ("gaps reg --title Cell --title 'Nature Physics'", "--title"),
+      ("gaps reg --library Yale --library Brown", "--library"),
+    ] {
+      expect run_command(command) == refused("{option} was given twice (see --help)")
+    }
+
+    expect run_command("who reg Cell 2").stdout.starts_with("4 copies, minimum 3\n")
+  })
+}
+
 test "a damaged register is refused, and so is another kind of file" with scenarios {
   with_register(() => {
     expect run_command("dump held") == refused("held: this isn't a register")
