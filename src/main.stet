@@ -189,7 +189,7 @@ fn report(exit_code: u8, message: Str) -> u8 {
 fn report_unknown(what: Str, name: Str) -> u8 { report(1, "the register has no {what} \"{name}\"") }
 
 fn main() -> u8 {
-  options = cli.read<Options>("lastcopies") catch e { return cli.report(e) }
+  options = cli.read<Options>("lastcopies", reject_repeats: true) catch e { return cli.report(e) }
   run(options.command) catch e {
     match e {
       Problem(problem) => report(2, problem.message)
