@@ -196,6 +196,14 @@ test "an option that's given twice is refused, since one value would be ignored"
   })
 }
 
+test "the promises aren't read as holdings too, as they are by *.tsv" with scenarios {
+  with_register(() => {
+    expect run_command("build held promised --minimum 2 --promises promised -o reg")
+      == refused("promised: the promises can't be holdings too")
+    expect run_command("who reg Cell 2").stdout == "4 copies, minimum 3\nBrown\nDuke\nRice\nYale\n"
+  })
+}
+
 test "a damaged register is refused, and so is another kind of file" with scenarios {
   with_register(() => {
     expect run_command("dump held") == refused("held: this isn't a register")
