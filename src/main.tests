@@ -1,5 +1,7 @@
 // These tests run the real main on a simulated machine.
 import codec
+import file_details
+import system
 import server/scenarios {
   CommandResult, check_all_or_nothing, check_concurrent, read_file, read_file_bytes, run_command,
   start_command, write_file,
@@ -201,6 +203,46 @@ test "the promises aren't read as holdings too, as they are by *.tsv" with scena
     expect run_command("build held promised --minimum 2 --promises promised -o reg")
       == refused("promised: the promises can't be holdings too")
     expect run_command("who reg Cell 2").stdout == "4 copies, minimum 3\nBrown\nDuke\nRice\nYale\n"
+  })
+}
+
+type Stored = north | south | west
+type Route = by_name | from_here | by_link
+
+data Named { file: Stored, route: Route }
+
+fn Named.path(self) -> Text {
+  match @route {
+    :by_name => @file.name
+    :from_here => "./{@file.name}"
+    :by_link => "{@file.name}-link"
+  }
+}
+
+test "a build goes ahead just if no file is in two roles, however it's named" (
+  first: Named,
+  second: Named,
+  promised: Named,
+  out: Named?,
+) with scenarios {
+  held = [first.file, second.file]
+  are_apart = not held.has(promised.file)
+    and not (out is some(named) and (held.has(named.file) or named.file == promised.file))
+
+  // This line makes sense as holdings and as a promise.
+  line = "Cell\t1\t2\n"
+  scenarios.run(main, autostart: false, () => {
+    for file in Stored.all {
+      write_file("./{file.name}", line)
+      file_details.make_symlink(system.any_path(file.name), "./{file.name}-link")
+    }
+
+    options = "--minimum 1 --promises {promised.path()} -o {out?.path() else "reg"}"
+    expect run_command("build {first.path()} {second.path()} {options}").exit_code
+      == if are_apart { 0 } else { 2 }
+    for file in Stored.all {
+      expect (are_apart and out?.file == file) or read_file("./{file.name}") == line
+    }
   })
 }
 

@@ -19,3 +19,10 @@ code=0
 test "$code" = 2
 grep -q 'standard input: the register would overwrite this input' message
 cmp held only-copy
+
+# Nor can they be redirected from the file of promises.
+printf 'Cell\t1\t2\n' > promised
+code=0
+"$PROGRAM" build held - --minimum 1 --promises promised --out second.lcr < promised 2> message || code=$?
+test "$code" = 2
+grep -q "standard input: the promises can't be holdings too" message
