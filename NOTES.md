@@ -19,7 +19,7 @@
 - Names are UTF-8 with no control characters, and are matched exactly once the spaces around them are dropped. A library's name has no comma.
 - A build is refused if two libraries' names differ only in case, in the kind or number of spaces between words, in invisible characters or in how an accent was typed, since one library would count as two copies.
 - A build is refused if a promise names a title that isn't in the holdings, since a misspelling would leave the real title unprotected. A promise may cover volumes that aren't listed.
-- A build is refused if its output is one of the files that it's told to read, including one that standard input is redirected from.
+- A build is refused if one file is given as two of the holdings, the promises and the output. That includes a file that standard input is redirected from.
 - An option that's given twice is refused. Several files of promises have to be joined into one.
 - Volume numbers, minimums and the depth limit are whole numbers from 0 to 4,294,967,295. At depth 0, every set is stored whole.
 - Blank lines and CR LF endings are accepted, and so is a byte-order mark at the start of any line, since files may have been joined. One inside a name is refused. There are no headers or comments.

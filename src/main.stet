@@ -69,16 +69,38 @@ fn each_line_of<E>(take input: io.Reader, name: Str, handle: fn([u8]) fails BadL
   }
 }
 
-// Standard input may have been redirected from the file that the register would replace.
-fn open_holdings(input: cli.FileOrDash, out: cli.File) -> io.Reader {
-  if input.file() is some(named) { return io.reader(named.path()) }
-
-  file = io.open_stdin() else return io.stdin()
-  if io.stat(out.path()) is some(stat) and stat.is_same_file(file.stat()) {
-    fail Problem { message: "standard input: the register would overwrite this input" }
+// Opens holdings, unless an option names the same file. Standard input may be redirected from one.
+fn open_holdings(input: cli.FileOrDash, options: BuildOptions) -> io.Reader {
+  if input.file() is some(named) {
+    refuse_other_roles(named.text(), options, other => io.is_same_file(named.path(), other.path()))
+    return io.reader(named.path())
   }
 
+  file = io.open_stdin() else return io.stdin()
+  refuse_other_roles(
+    "standard input",
+    options,
+    other => io.stat(other.path()) is some(stat) and stat.is_same_file(file.stat()),
+  )
+
   file.into_reader()
+}
+
+fn refuse_other_roles(
+  name: Str,
+  options: BuildOptions,
+  is_same: fn(cli.File) -> Bool fails io.Error,
+) {
+  if is_same(options.out) { fail overwritten(name) }
+
+  // A promise's minimum would be read as a library's name, and so count as a copy.
+  if options.promises is some(file) and is_same(file) {
+    fail Problem { message: "{name}: the promises can't be holdings too" }
+  }
+}
+
+fn overwritten(name: Str) -> Problem {
+  Problem { message: "{name}: the register would overwrite this input" }
 }
 
 fn build_register(inputs: [cli.FileOrDash], options: BuildOptions) {
@@ -86,16 +108,14 @@ fn build_register(inputs: [cli.FileOrDash], options: BuildOptions) {
     promises.everywhere == options.minimum and depth_limit == options.depth
   }
 
-  for input in inputs.map(each => each.file()) + [options.promises] {
-    if input is some(file) and io.is_same_file(file.path(), options.out.path()) {
-      fail Problem { message: "{file.text()}: the register would overwrite this input" }
-    }
+  if options.promises is some(file) and io.is_same_file(file.path(), options.out.path()) {
+    fail overwritten(file.text())
   }
 
   var reader = holdings.Reader.new()
   for input in inputs {
     each_line_of(
-      open_holdings(input, options.out),
+      open_holdings(input, options),
       input.file()?.text() else "standard input",
       line => reader.add_line(line),
     )
