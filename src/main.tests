@@ -246,6 +246,17 @@ test "a build goes ahead just if no file is in two roles, however it's named" (
   })
 }
 
+test "a volume can't escape its promise under another spelling of its title" with scenarios {
+  with_register(() => {
+    write_file("promised", "Cell\t*\t3\n")
+    for title in ["Cell\u{a0}", "Cell\u{200b}", "CELL"] {
+      write_file("more", "{title}\t4\tBrown,Duke,Yale\n")
+      expect run_command("build held more --minimum 1 --promises promised -o reg")
+        == refused("more:1: \"{title}\" and \"Cell\" look like one title, so spell them alike")
+    }
+  })
+}
+
 test "a damaged register is refused, and so is another kind of file" with scenarios {
   with_register(() => {
     expect run_command("dump held") == refused("held: this isn't a register")
