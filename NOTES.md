@@ -4,7 +4,7 @@
 - **Does an approval change the register?** It doesn't: the spec only says that the command reports. So "taken together" means the requests in one file. Two files that are checked separately can each be given the same spare copy. Keep every approved request at the top of the file until the register has been rebuilt without those copies.
 - **Can a library count for two copies of a volume?** No. The spec stores sets of owners, so each owner is one copy, however often it's listed. That can only refuse too much.
 - **Where does a volume's minimum come from?** From one minimum for the whole consortium, which has to be given, and from promises that raise it for some volumes. Where several apply, the highest wins.
-- **Are "Cell" and "cell" one title?** No. Titles are matched exactly, so each has its own copies and promises, and a promise for one leaves the other at the consortium's minimum. Only libraries' names are checked for being alike.
+- **Are "Cell" and "CELL" one title?** They may be, so a build that has both is refused, since a promise for one wouldn't cover the other. Two journals whose titles differ only like that need a qualifier, as two with the same title do. The alternative is to merge them.
 - **Whose runs have gaps?** Either the consortium's or one library's. A run is one title's volumes, which are numbered with whole numbers.
 
 ## Rules that must always hold
@@ -17,7 +17,7 @@
 
 ## Other rules
 - Names are UTF-8 with no control characters, and are matched exactly once the spaces around them are dropped. A library's name has no comma.
-- A build is refused if two libraries' names differ only in case, in the kind or number of spaces between words, in invisible characters or in how an accent was typed, since one library would count as two copies.
+- A build is refused if two titles, or two libraries' names, differ only in case, in the kind or number of spaces, in invisible characters or in how an accent was typed. One library would count as two copies, and half of a title would be without its promises.
 - A build is refused if a promise names a title that isn't in the holdings, since a misspelling would leave the real title unprotected. A promise may cover volumes that aren't listed.
 - A build is refused if one file is given as two of the holdings, the promises and the output. That includes a file that standard input is redirected from.
 - An option that's given twice is refused. Several files of promises have to be joined into one.

@@ -5,12 +5,12 @@
 
 part proofs/holdings
 
-import unicode
 import ./fields { BadLine, VolumeNumber }
 import ./merger { Merger, gives, is_merged, is_owner_list, is_sum }
 import ./names { are_in_order }
 import ./owners { Library }
 import ./pool { Pool, SetNumber }
+import ./spellings { Spellings }
 
 pub data Volume { number: VolumeNumber, set: SetNumber }
 pub data Title { name: List<u8>, volumes: List<Volume> }
@@ -56,9 +56,10 @@ pub spec fn is_named(name: [u8], list: [Library], names: [[u8]]) -> Bool {
 // The lines so far. Libraries and sets have provisional numbers, in the order that they were read.
 pub type Reader {
   libraries: Set<List<u8>> = Set(),
-  spellings: Map<Text, Text> = Map(),  // Each library's name, by its appearance.
   titles: Map<List<u8>, List<Volume>> = Map(),
   sets: Pool = Pool.new(),
+  library_spellings: Spellings = Spellings.new(),
+  title_spellings: Spellings = Spellings.new(),
 
   // A line usually has the same owners as the one before, and then they needn't be looked up.
   last_field: List<u8> = [],
@@ -124,7 +125,7 @@ pub fn Reader.add_line(edit self, line: [u8]) {
   (title, number, owner_names) = parse(line)
   set = @set_for(owner_names)
   edit volumes = @titles.get_or_insert_by(title, () => {
-    _ = fields.name(title, "title")
+    @title_spellings.add(fields.name(title, "title"), "title")
     List<Volume>()
   })
 
@@ -157,7 +158,7 @@ fn Reader.set_for(edit self, field: [u8]) -> SetNumber {
         @libraries.position(field.parts(',')[i].trim()) == Int(@scratch[i])
       }
 
-      library = library_for(name.trim(), edit @libraries, edit @spellings)
+      library = library_for(name.trim(), edit @libraries, edit @library_spellings)
       @scratch.push(library)
     }
   }
@@ -180,34 +181,15 @@ spec fn keeps_numbers(before: Set<List<u8>>, after: Set<List<u8>>) -> Bool {
   }
 }
 
-fn library_for(
-  name: [u8],
-  edit libraries: Set<List<u8>>,
-  edit spellings: Map<Text, Text>,
-) -> Library {
+fn library_for(name: [u8], edit libraries: Set<List<u8>>, edit seen: Spellings) -> Library {
   claim keeps_numbers(old libraries, libraries)
   claim if succeeds { libraries.position(name) == Int(result) }
 
   if libraries.position(name) is some(known) { return Library(known) }
 
-  // One library under two spellings would count as two copies, and so could lose the last ones.
-  text = fields.name(name, "library's name")
-  if spellings.put(appearance(text), text) is some(other) {
-    fail BadLine { reason: "\"{text}\" and \"{other}\" look like one library, so spell them alike" }
-  }
-
+  seen.add(fields.name(name, "library's name"), "library")
   libraries.add(name)
   Library(libraries.size - 1)
-}
-
-// Returns a key that ignores case, spacing, invisible characters and how an accent was typed.
-fn appearance(name: Str) -> Text {
-  var visible = ""
-  for char in name.chars {
-    if not unicode.is_default_ignorable(char) { visible.push_char(char) }
-  }
-
-  unicode.name_key(unicode.words(visible).join(" "))
 }
 
 pub fn Reader.finish(take self) -> Holdings {
