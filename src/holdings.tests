@@ -61,6 +61,18 @@ test "one library can't count twice under two spellings" {
   expect reason_for("Cell\t1\tNew York,{spelling}").contains("look like one library")
 }
 
+test "nor with other punctuation, in wide letters or in Turkish capitals" {
+  owner_names = each(
+    "King's,King\u{2019}s",
+    "Urbana-Champaign,Urbana\u{2013}Champaign",
+    "Yale,\"Yale\"",
+    "MIT,\u{ff2d}\u{ff29}\u{ff34}",
+    "Bilkent,B\u{130}LKENT",
+  )
+
+  expect reason_for("Cell\t1\t{owner_names}").contains("look like one library")
+}
+
 test "libraries whose names look different stay apart" {
   expect reason_for("Cell\t1\tNew York,Newyork,New York 2,Quebec,Qu\u{e9}bec") == "accepted"
 }
