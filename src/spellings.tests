@@ -1,15 +1,30 @@
 // Libraries type the same name in different ways. However they do, it mustn't become two names.
 
+import unicode
 import ./holdings
 
 // The parts that a name is made of, and some ways to type each.
-type Piece = word | accented | space
+type Piece = word | accented | space | apostrophe | dash | quoted | dotted | dotless
 
 fn Piece.typings(self) -> List<Text> {
   match self {
     :word => ["Yale", "YALE", "yale", "Ya\u{ad}le", "Yale\u{200b}", "\u{2060}Yale"]
     :accented => ["\u{e9}", "e\u{301}", "\u{c9}", "E\u{301}"]
     :space => [" ", "  ", "\u{a0}", "\u{2009} ", "\u{3000}"]
+    :apostrophe => [
+      "'s",
+      "\u{2019}s",
+      "\u{2018}s",
+      "\u{2bc}s",
+      "\u{2bb}s",
+      "\u{2032}s",
+      "`s",
+      "\u{b4}s",
+    ]
+    :dash => ["-", "\u{2010}", "\u{2011}", "\u{2013}", "\u{2014}", "\u{2212}"]
+    :quoted => ["Law", "\"Law\"", "\"\"Law\"\"", "\u{201c}Law\u{201d}", "\u{ab}Law\u{bb}"]
+    :dotted => ["i", "\u{130}", "I\u{307}"]
+    :dotless => ["\u{131}", "I"]
   }
 }
 
@@ -46,4 +61,16 @@ test "one name never becomes two, and two never become one" (role: Role, pieces:
   }
 
   expect outcome(role, [first, "{second}s", first]) == "2"
+}
+
+test "no other form that Unicode has for a character makes a second library" {
+  for code in 0..=0x1ffff {
+    char = Char.of(u32(code)) else continue
+    name = "a{char}a"
+    for form in [unicode.upper(name), unicode.lower(name), unicode.nfd(name), unicode.nfkc(name)] {
+      // A comma separates two libraries.
+      if form == name or form.has(',') { continue }
+      expect (code, is_refused_as_one(:library, name, form)) == (code, true)
+    }
+  }
 }
