@@ -16,12 +16,32 @@ pub fn Spellings.add(edit self, name: Str, what: Str) {
   }
 }
 
-// Returns a key that ignores case, spacing, invisible characters and how an accent was typed.
+// Returns a key that ignores case, spacing, invisible characters, apostrophes and quotation marks,
+// the kind of dash, and how a letter or an accent was typed.
 fn appearance(name: Str) -> Text {
-  var visible = ""
-  for char in name.chars {
-    if not unicode.is_default_ignorable(char) { visible.push_char(char) }
+  // An acute accent by itself, which decomposes like this, is often typed for an apostrophe.
+  decomposed = unicode.nfkd(name).replace(" \u{301}", "")
+
+  var plain = ""
+  for char in decomposed.chars {
+    if unicode.is_default_ignorable(char) or is_quote(char) { continue }
+    plain.push_char(if is_dash(char) { '-' } else { char })
   }
 
-  unicode.name_key(unicode.words(visible).join(" "))
+  // Turkish has an i with a dot and one without, and the capital I may stand for either.
+  key = unicode.name_key(unicode.words(plain).join(" "))
+  key.replace("i\u{307}", "i").replace("\u{131}", "i")
+}
+
+fn is_quote(char: Char) -> Bool {
+  match char {
+    '"' | '\'' | '`' | '\u{ab}' | '\u{bb}' | '\u{2018}'..='\u{201f}' => true
+    '\u{2bb}' | '\u{2bc}' | '\u{2032}' => true  // Two letters and the prime look like apostrophes.
+    else => false
+  }
+}
+
+fn is_dash(char: Char) -> Bool {
+  minus_sign = '\u{2212}'
+  char == minus_sign or unicode.category(char) is :dash_punctuation
 }

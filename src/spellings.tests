@@ -66,6 +66,10 @@ test "one name never becomes two, and two never become one" (role: Role, pieces:
 test "no other form that Unicode has for a character makes a second library" {
   for code in 0..=0x1ffff {
     char = Char.of(u32(code)) else continue
+
+    // A name can't have these at all.
+    if char.is_unsafe_to_print() or char is ',' | '\u{feff}' { continue }
+
     name = "a{char}a"
     for form in [unicode.upper(name), unicode.lower(name), unicode.nfd(name), unicode.nfkc(name)] {
       // A comma separates two libraries.
