@@ -73,6 +73,17 @@ test "nor with other punctuation, in wide letters or in Turkish capitals" {
   expect reason_for("Cell\t1\t{owner_names}").contains("look like one library")
 }
 
+test "a name with nothing to see in it isn't an owner" {
+  blank = each("\u{a0}", "\u{200b}", "\"\"")
+  expect reason_for("Cell\t1\t{each("", "Yale,")}{blank}") == "the library's name is empty"
+  expect reason_for("{blank}\t1\tYale") == "the title is empty"
+}
+
+test "a name that's quoted to keep its comma isn't two owners" {
+  expect reason_for("Cell\t1\t{each("", "Yale,")}\"University of California, Berkeley\"")
+    == "commas separate the owners even between quotes, so take the quotes out"
+}
+
 test "libraries whose names look different stay apart" {
   expect reason_for("Cell\t1\tNew York,Newyork,New York 2,Quebec,Qu\u{e9}bec") == "accepted"
 }
