@@ -78,3 +78,44 @@ test "no other form that Unicode has for a character makes a second library" {
     }
   }
 }
+
+// How a program that exports a table may write a cell.
+type Export = bare | quoted | quoted_if_needed | padded
+
+fn Export.cell(self, text: Str) -> Text {
+  quoted = "\"{text.replace("\"", "\"\"")}\""
+  match self {
+    :bare => text
+    :quoted => quoted
+    :quoted_if_needed => if text.has(',') or text.has('"') { quoted } else { text }
+    :padded => "\u{a0}{text}\u{200b}"
+  }
+}
+
+table Member   | text: Str {
+  plain        | "Yale"
+  starts_quote | "\"Carol I\" Library"
+  ends_quote   | "Biblioteca \"Rostoni\""
+  one_quote    | "\u{5e2}\"\u{5e9} Wiener"
+  has_comma    | "California, Berkeley"
+}
+
+test "an exported line gives a copy for each real owner, or is refused" (
+  members: Set<Member>,
+  each_name: Export,
+  whole_field: Export,
+) {
+  // With no quotes around it, a name that has a comma can't be told from two names.
+  cells = members.map(member => match (member, each_name) {
+    (:has_comma, :bare | :padded) => Export.quoted.cell(member.text)
+    else => each_name.cell(member.text)
+  })
+
+  var reader = holdings.Reader.new()
+  reader.add_line("Cell\t1\t{whole_field.cell(cells.join(","))}") catch _ {
+    expect each_name is not :bare or whole_field is not :bare or members.has(:has_comma)
+    return
+  }
+
+  expect reader.finish().libraries.size == members.size
+}
