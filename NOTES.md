@@ -18,6 +18,8 @@
 ## Other rules
 - Names are UTF-8 with no control characters, and are matched exactly once the spaces around them are dropped. A library's name has no comma.
 - A build is refused if two titles, or two libraries' names, differ only in case, the kind or number of spaces, invisible characters, apostrophes and quotation marks, the kind of dash, or how a letter or an accent was typed. One library would count as two copies, and half of a title would be without its promises.
+- A name that has only spaces, invisible characters or quotation marks is empty, and is refused.
+- Quotes don't protect a comma. A library's name that starts with `"` and doesn't close it is refused, since it's a piece of a spreadsheet's cell.
 - A build is refused if a promise names a title that isn't in the holdings, since a misspelling would leave the real title unprotected. A promise may cover volumes that aren't listed.
 - A build is refused if one file is given as two of the holdings, the promises and the output. That includes a file that standard input is redirected from.
 - An option that's given twice is refused. Several files of promises have to be joined into one.

@@ -58,8 +58,8 @@ pub type Reader {
   libraries: Set<List<u8>> = Set(),
   titles: Map<List<u8>, List<Volume>> = Map(),
   sets: Pool = Pool.new(),
-  library_spellings: Spellings = Spellings.new(),
-  title_spellings: Spellings = Spellings.new(),
+  library_spellings: Spellings = Spellings.new(:library),
+  title_spellings: Spellings = Spellings.new(:title),
 
   // A line usually has the same owners as the one before, and then they needn't be looked up.
   last_field: List<u8> = [],
@@ -125,7 +125,7 @@ pub fn Reader.add_line(edit self, line: [u8]) {
   (title, number, owner_names) = parse(line)
   set = @set_for(owner_names)
   edit volumes = @titles.get_or_insert_by(title, () => {
-    @title_spellings.add(fields.name(title, "title"), "title")
+    @title_spellings.add(title)
     List<Volume>()
   })
 
@@ -187,7 +187,7 @@ fn library_for(name: [u8], edit libraries: Set<List<u8>>, edit seen: Spellings) 
 
   if libraries.position(name) is some(known) { return Library(known) }
 
-  seen.add(fields.name(name, "library's name"), "library")
+  seen.add(name)
   libraries.add(name)
   Library(libraries.size - 1)
 }

@@ -1,19 +1,40 @@
-// Notices a name that has been typed in two ways. One library under two spellings would count as
-// two copies, and a title's second spelling would be without its promises.
+// Checks each new title and library in the holdings. A library that's typed in two ways would count
+// as two copies, and a title's second spelling would be without its promises.
 
 import unicode
 import ./fields { BadLine }
 
+pub table Kind | field: Str {
+  title        | "title"
+  library      | "library's name"
+}
+
 // The titles so far, or the libraries.
-pub type Spellings { by_appearance: Map<Text, Text> = Map() }
+pub type Spellings { kind: Kind, by_appearance: Map<Text, Text> = Map() }
 
-pub fn Spellings.new() -> Spellings { Spellings {} }
+pub fn Spellings.new(kind: Kind) -> Spellings { Spellings { kind } }
 
-// Takes a name that hasn't been seen before. `what` is "title" or "library".
-pub fn Spellings.add(edit self, name: Str, what: Str) {
-  if @by_appearance.put(appearance(name), name) is some(other) {
-    fail BadLine { reason: "\"{name}\" and \"{other}\" look like one {what}, so spell them alike" }
+// Takes a name whose bytes haven't been seen before.
+pub fn Spellings.add(edit self, field: [u8]) {
+  name = fields.name(field, @kind.field)
+  key = appearance(name)
+  if key.is_empty() { fail BadLine { reason: "the {@kind.field} is empty" } }
+  if @kind is :library and leaves_quote_open(name) {
+    fail BadLine {
+      reason: "commas separate the owners even between quotes, so take the quotes out",
+    }
   }
+
+  if @by_appearance.put(key, name) is some(other) {
+    fail BadLine {
+      reason: "\"{name}\" and \"{other}\" look like one {@kind.name}, so spell them alike",
+    }
+  }
+}
+
+// Spreadsheets put quotes around text that has a comma, and this is what's before that comma.
+fn leaves_quote_open(name: Str) -> Bool {
+  unicode.trim(name).starts_with("\"") and name.count("\"") % 2 == 1
 }
 
 // Returns a key that ignores case, spacing, invisible characters, apostrophes and quotation marks,
