@@ -2,6 +2,9 @@
 
 ## Open questions about the spec
 - **Does an approval change the register?** It doesn't: the spec only says that the command reports. So "taken together" means the requests in one file. Two files that are checked separately can each be given the same spare copy. Keep every approved request at the top of the file until the register has been rebuilt without those copies.
+- **Should a build take a list of the member libraries?** It has none, so any name in the owners field counts as a copy. "Yale" and "Yale Univ" are two, and so is an unquoted "UC, Berkeley". A placeholder such as "none" is one, and so is each minimum in a file of promises that's only given as holdings. A list would refuse them all.
+- **Should input that may have been cut short be refused?** It isn't. The last line needs no line ending, so a promise of 12 that's cut to 1 is accepted. Empty holdings make an empty register, so if the command that's piped into a build fails, that replaces the old one.
+- **Should a build replace a file that isn't a register?** It does, unless it can tell that the file is an input. `cat held | lastcopies build - -o held` loses the holdings, and `-o *.tsv` loses the first file.
 - **Can a library count for two copies of a volume?** No. The spec stores sets of owners, so each owner is one copy, however often it's listed. That can only refuse too much.
 - **Where does a volume's minimum come from?** From one minimum for the whole consortium, which has to be given, and from promises that raise it for some volumes. Where several apply, the highest wins.
 - **Are "Cell" and "CELL" one title?** They may be, so a build that has both is refused, since a promise for one wouldn't cover the other. Two journals whose titles differ only like that need a qualifier, as two with the same title do. The alternative is to merge them.
@@ -16,7 +19,7 @@
 6. A damaged register is refused, and a build that fails leaves the old register as it was.
 
 ## Other rules
-- Names are UTF-8 with no control characters, and are matched exactly once the spaces around them are dropped. A library's name has no comma.
+- Names are UTF-8 with no control characters, and are matched exactly once the ASCII spaces around them are dropped. A library's name has no comma.
 - A build is refused if two titles, or two libraries' names, differ only in case, the kind or number of spaces, invisible characters, apostrophes and quotation marks, the kind of dash, or how a letter or an accent was typed. One library would count as two copies, and half of a title would be without its promises.
 - A name that has only spaces, invisible characters or quotation marks is empty, and is refused.
 - Quotes don't protect a comma. A library's name that starts with `"` and doesn't close it is refused, since it's a piece of a spreadsheet's cell.
