@@ -206,6 +206,28 @@ test "the promises aren't read as holdings too, as they are by *.tsv" with scena
   })
 }
 
+fn not_replaced(name: Str) -> CommandResult {
+  refused("{name}: this isn't a register, so a build won't replace it")
+}
+
+test "holdings aren't replaced by a register, as by -o *.tsv or from a pipe" with scenarios {
+  with_register(() => {
+    write_file("more", "Cell\t1\tMIT\n")
+    expect run_command("build --minimum 2 -o held more") == not_replaced("held")
+    expect run_command("build - --minimum 2 -o held", input: sample_holdings)
+      == not_replaced("held")
+
+    // The promise is for a title that's only in the file that was taken for the output.
+    write_file("promised", "Nature Physics\t1\t3\n")
+    expect run_command("build --minimum 2 --promises promised -o held more") == not_replaced("held")
+    expect read_file("held") == sample_holdings
+
+    write_file("empty", "")
+    expect run_command("build held more --minimum 2 -o empty") == CommandResult {}
+    expect run_command("who empty Cell 1").stdout == "4 copies, minimum 2\nBrown\nDuke\nMIT\nYale\n"
+  })
+}
+
 type Stored = north | south | west
 type Route = by_name | from_here | by_link
 
