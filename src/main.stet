@@ -18,6 +18,20 @@ import ./reports
 claim before io.save(_, bytes) { last build.build returned file and bytes == file }
 claim never uses files except [files.read, io.save]
 
+// If there's a file where a save goes, and it hasn't changed since the build read it, then it's
+// empty or has a register's signature.
+claim before io.save(path, _) {
+  last io.stat(seen) returned found
+    and seen == path
+    and if found is some(stat) and stat.kind is :file {
+      every contents: List<u8> {
+        if io.holds(path.display(), contents) {
+          contents.is_empty() or contents.starts_with("LASTCOP\u{1}")
+        }
+      }
+    }
+}
+
 // Keeps a compact register of which libraries hold which journal volumes.
 data Options { command: Command }
 

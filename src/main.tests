@@ -4,7 +4,7 @@ import file_details
 import system
 import server/scenarios {
   CommandResult, check_all_or_nothing, check_concurrent, read_file, read_file_bytes, run_command,
-  start_command, write_file,
+  start_command, wait, write_file,
 }
 
 const sample_holdings = """
@@ -225,6 +225,51 @@ test "holdings aren't replaced by a register, as by -o *.tsv or from a pipe" wit
     write_file("empty", "")
     expect run_command("build held more --minimum 2 -o empty") == CommandResult {}
     expect run_command("who empty Cell 1").stdout == "4 copies, minimum 2\nBrown\nDuke\nMIT\nYale\n"
+  })
+}
+
+// What may be in a file already: the start of a register, and then anything.
+type Kept = Int where 0 <= it <= 12
+data Existing { kept: Kept, rest: List<u8>, is_readable: Bool }
+
+test "a build replaces just a file that's empty, or that the other commands take for a register" (
+  existing: Existing,
+  is_by_link: Bool,
+) with scenarios {
+  with_register(() => {
+    sound = read_file_bytes("reg") else panic("no register")
+    contents = concat([sound[..existing.kept], existing.rest])
+    write_file("there", contents)
+    file_details.make_symlink("there", "link")
+    is_register = run_command("who there Cell 1") != refused("there: this isn't a register")
+
+    out = if is_by_link { "link" } else { "there" }
+    file_details.chmod("there", if existing.is_readable { 0o600 } else { 0o200 })
+    built = run_command("build held --minimum 2 --promises promised -o {out}")
+    file_details.chmod("there", 0o600)
+
+    expected = if not existing.is_readable {
+      refused("{out}: permission denied")
+    } else if contents.is_empty() or is_register {
+      CommandResult {}
+    } else {
+      not_replaced(out)
+    }
+
+    expect built == expected
+    expect read_file_bytes("there") == if expected.exit_code == 0 { sound } else { contents }
+  })
+}
+
+test "a file that appears at the output while the input is read isn't replaced" with scenarios {
+  with_register(() => {
+    process = start_command("build - --minimum 2 -o copy")
+    process.type_text(sample_holdings)
+    wait(1s)
+    write_file("copy", sample_holdings)
+    process.close_input()
+    expect process.wait_for_exit(1m) == 2
+    expect read_file("copy") == sample_holdings
   })
 }
 
