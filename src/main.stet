@@ -117,6 +117,18 @@ fn overwritten(name: Str) -> Problem {
   Problem { message: "{name}: the register would overwrite this input" }
 }
 
+// Fails if the output is a file that has anything but a register in it, or that can't be read.
+fn refuse_to_destroy(out: cli.File) {
+  stat = io.stat(out.path()) else return
+  if stat.kind is not :file { return }
+
+  var start = List.filled(register.signature.size, u8(0))
+  size = io.open(out.path()).read_at(0, edit start)
+  if size > 0 and start[..size] != register.signature.bytes {
+    fail Problem { message: "{out.text()}: this isn't a register, so a build won't replace it" }
+  }
+}
+
 fn build_register(inputs: [cli.FileOrDash], options: BuildOptions) {
   claim before build.build(_, promises, depth_limit) {
     promises.everywhere == options.minimum and depth_limit == options.depth
@@ -135,6 +147,8 @@ fn build_register(inputs: [cli.FileOrDash], options: BuildOptions) {
     )
   }
 
+  // If the output is really a file of holdings, say so before a promise misses one of its titles.
+  refuse_to_destroy(options.out)
   held = reader.finish()
 
   var promised = Promises.new(options.minimum)
@@ -142,7 +156,11 @@ fn build_register(inputs: [cli.FileOrDash], options: BuildOptions) {
     each_line(file, line => promised.add_line(line, held.titles))
   }
 
-  io.save(options.out.path(), build.build(held, promised, options.depth))
+  built = build.build(held, promised, options.depth)
+
+  // Building takes long enough for another program to have written there.
+  refuse_to_destroy(options.out)
+  io.save(options.out.path(), built)
 }
 
 // Opens a register, and returns the exit code that `answer` gives for it.

@@ -249,7 +249,7 @@ test "a build replaces just a file that's empty, or that the other commands take
     file_details.chmod("there", 0o600)
 
     expected = if not existing.is_readable {
-      refused("{out}: permission denied")
+      refused("{out}: access is denied")
     } else if contents.is_empty() or is_register {
       CommandResult {}
     } else {
@@ -298,9 +298,12 @@ test "a build goes ahead just if no file is in two roles, however it's named" (
 
   // This line makes sense as holdings and as a promise.
   line = "Cell\t1\t2\n"
+
+  // A file that isn't an input is empty, so that it can be the output.
+  contents = Stored.all.map(file => if held.has(file) or file == promised.file { line } else { "" })
   scenarios.run(main, autostart: false, () => {
     for file in Stored.all {
-      write_file("./{file.name}", line)
+      write_file("./{file.name}", contents[Int(file)])
       file_details.make_symlink(system.any_path(file.name), "./{file.name}-link")
     }
 
@@ -308,7 +311,7 @@ test "a build goes ahead just if no file is in two roles, however it's named" (
     expect run_command("build {first.path()} {second.path()} {options}").exit_code
       == if are_apart { 0 } else { 2 }
     for file in Stored.all {
-      expect (are_apart and out?.file == file) or read_file("./{file.name}") == line
+      expect (are_apart and out?.file == file) or read_file("./{file.name}") == contents[Int(file)]
     }
   })
 }

@@ -20,7 +20,7 @@ import ./tree { Node }
 import ./volume_table { Entry, VolumeTable }
 import ./withdrawals { Stock }
 
-const signature = "LASTCOP\u{1}"
+pub const signature = "LASTCOP\u{1}"
 
 pub data NotARegister {}
 

@@ -26,3 +26,35 @@ code=0
 "$PROGRAM" build held - --minimum 1 --promises promised --out second.lcr < promised 2> message || code=$?
 test "$code" = 2
 grep -q "standard input: the promises can't be holdings too" message
+
+# Runs a build that has to be refused with this message.
+refused() {
+  expected=$1
+  shift
+  code=0
+  "$PROGRAM" build "$@" 2> message || code=$?
+  test "$code" = 2
+  grep -q "$expected" message
+}
+
+# Holdings aren't replaced when they come through a pipe, or when a descriptor leads to them.
+cat only-copy | refused "only-copy: this isn't a register" - --minimum 1 --out only-copy
+refused "/dev/fd/3: this isn't a register" held --minimum 1 --out /dev/fd/3 3>> only-copy
+refused "/dev/stdout: this isn't a register" held --minimum 1 --out /dev/stdout 1<> only-copy
+cmp held only-copy
+
+# A device or a pipe isn't read, and the shell's > leaves a file empty.
+"$PROGRAM" build held --minimum 1 --out /dev/null
+"$PROGRAM" build held --minimum 1 --out /dev/stdout | cmp first.lcr -
+"$PROGRAM" build held --minimum 1 --out /dev/stdout > third.lcr
+cmp first.lcr third.lcr
+
+# A named pipe is refused without waiting for a writer.
+mkfifo pipe
+refused "pipe: it's a pipe" held --minimum 1 --out pipe
+
+# The promises are read last, and by the time that they end, there are holdings at the output.
+timeout 60 sh -c '{ cp held late; cat promised; } > pipe' &
+refused "late: this isn't a register" held --minimum 1 --promises pipe --out late
+wait
+cmp held late
