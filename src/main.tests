@@ -163,6 +163,16 @@ test "a register can be empty" with scenarios {
   })
 }
 
+test "a failed export doesn't empty the register" with scenarios {
+  with_register(() => {
+    expect run_command("build - --minimum 2 -o reg")
+      == refused("standard input: this input is empty")
+    expect run_command("build - held --minimum 1 -o reg", input: "\n \r\n")
+      == refused("standard input: this input is empty")
+    expect run_command("who reg Cell 2").stdout == "4 copies, minimum 3\nBrown\nDuke\nRice\nYale\n"
+  })
+}
+
 test "a build that's refused says why, and changes nothing" with scenarios {
   with_register(() => {
     expect run_command("build held - --minimum 1 -o reg", input: "\nCell\t1\tyale\n") == refused(
