@@ -173,6 +173,53 @@ test "a failed export doesn't empty the register" with scenarios {
   })
 }
 
+table Blank | text: Str {
+  feed      | "\n"
+  windows   | "\r\n"
+  spaces    | "  \n"
+  tabs      | "\t\t\n"
+  marked    | "\u{feff}\n"
+}
+
+// Each input of a build, in the order that they're read, and a line that it could have.
+table Input | shown: Str       | line: Str {
+  first     | "first"          | "Cell\t1\tYale"
+  piped     | "standard input" | "Cell\t1\tDuke"
+  second    | "second"         | "Cell\t2\t"
+  promised  | "promised"       | "Cell\t1\t2"
+}
+
+test "a build goes ahead just if every input has a line that isn't blank" (
+  blanks: List<Blank>,
+  failed: Set<Input>,
+  has_last_space: Bool,
+) with scenarios {
+  texts = Input.all.map(input => {
+    last_line = if failed.has(input) { "" } else { input.line }
+    "{blanks.map(blank => blank.text).join("")}{last_line}{if has_last_space { " " } else { "" }}"
+  })
+
+  with_register(() => {
+    for input in Input.all {
+      if input is not :piped { write_file(input.name, texts[Int(input)]) }
+    }
+
+    before = read_file_bytes("reg")
+    built = run_command(
+      "build first - second --promises promised --minimum 1 -o reg",
+      input: texts[Int(Input.piped)],
+    )
+
+    if Input.all.first_where(input => failed.has(input)) is some(empty) {
+      expect built == refused("{empty.shown}: this input is empty")
+      expect read_file_bytes("reg") == before
+    } else {
+      expect built == CommandResult {}
+      expect run_command("dump reg").stdout == "Cell\t1\tDuke,Yale\nCell\t2\t\n"
+    }
+  })
+}
+
 test "a build that's refused says why, and changes nothing" with scenarios {
   with_register(() => {
     expect run_command("build held - --minimum 1 -o reg", input: "\nCell\t1\tyale\n") == refused(
