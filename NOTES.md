@@ -29,6 +29,7 @@ None.
 - A build is refused if a promise names a title that isn't in the holdings, since a misspelling would leave the real title unprotected. A promise may cover volumes that aren't listed.
 - A build is refused if one file is given as two of the holdings, the promises and the output. That includes a file that standard input is redirected from.
 - A build replaces a file only if it's empty or is a register, whether sound or damaged. It refuses any other file, and one that it can't read. That includes a file that `-o /dev/stdout` leads to, but not a device or a pipe, which isn't read.
+- A build is refused if any one of its inputs is empty or has only blank lines. Requests may be empty, and an empty register that an earlier version built still answers.
 - An option that's given twice is refused. Several files of promises have to be joined into one.
 - Volume numbers, minimums and the depth limit are whole numbers from 0 to 4,294,967,295. At depth 0, every set is stored whole.
 - Blank lines and CR LF endings are accepted, and so is a byte-order mark at the start of any line, since files may have been joined. One inside a name is refused. There are no headers or comments, and the last line needs no line ending.

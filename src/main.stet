@@ -70,6 +70,17 @@ fn each_line<E>(file: cli.File?, handle: fn([u8]) fails BadLine | E) {
   each_line_of(io.reader_or_stdin(file?.path()), file?.text() else "standard input", handle)
 }
 
+// Reads one of a build's inputs. It has to have a line, since a failed export leaves none.
+fn each_build_line(take input: io.Reader, name: Str, handle: fn([u8]) fails BadLine) {
+  var is_empty = true
+  each_line_of(input, name, line => {
+    is_empty = false
+    handle(line)
+  })
+
+  if is_empty { fail Problem { message: "{name}: this input is empty" } }
+}
+
 fn each_line_of<E>(take input: io.Reader, name: Str, handle: fn([u8]) fails BadLine | E) {
   var line_number = 0
   input.each_line(line => {
@@ -140,7 +151,7 @@ fn build_register(inputs: [cli.FileOrDash], options: BuildOptions) {
 
   var reader = holdings.Reader.new()
   for input in inputs {
-    each_line_of(
+    each_build_line(
       open_holdings(input, options),
       input.file()?.text() else "standard input",
       line => reader.add_line(line),
@@ -153,7 +164,11 @@ fn build_register(inputs: [cli.FileOrDash], options: BuildOptions) {
 
   var promised = Promises.new(options.minimum)
   if options.promises is some(file) {
-    each_line(file, line => promised.add_line(line, held.titles))
+    each_build_line(
+      io.reader(file.path()),
+      file.text(),
+      line => promised.add_line(line, held.titles),
+    )
   }
 
   built = build.build(held, promised, options.depth)

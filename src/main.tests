@@ -156,13 +156,6 @@ test "a byte-order mark where two files were joined isn't part of a title" with 
   })
 }
 
-test "a register can be empty" with scenarios {
-  with_register(() => {
-    expect run_command("build - --minimum 1 -o reg") == CommandResult {}
-    expect run_command("dump reg") == CommandResult {}
-  })
-}
-
 test "a failed export doesn't empty the register" with scenarios {
   with_register(() => {
     expect run_command("build - --minimum 2 -o reg")
@@ -225,7 +218,7 @@ test "a build that's refused says why, and changes nothing" with scenarios {
     expect run_command("build held - --minimum 1 -o reg", input: "\nCell\t1\tyale\n") == refused(
       "standard input:2: \"yale\" and \"Yale\" look like one library, so spell them alike"
     )
-    expect run_command("build - --minimum 1 --promises promised -o reg")
+    expect run_command("build - --minimum 1 --promises promised -o reg", input: "Mind\t1\tRice\n")
       == refused("promised:1: the holdings have no title \"Cell\"")
     expect run_command("build gone --minimum 1 -o reg") == refused("gone: no such file or folder")
     expect run_command("build held --minimum 1 -o ./held")
@@ -416,13 +409,45 @@ const saved_register = """
   00000000000006000000000000000003000000000000000b6384010000000000000000c729585b
   """
 
+fn write_saved(hex: Str) {
+  write_file("saved", codec.from_hex(hex.replace("\n", "")) else panic("not hex"))
+}
+
 test "a register that an earlier version saved still reads the same" with scenarios {
   with_register(() => {
-    write_file("saved", codec.from_hex(saved_register.replace("\n", "")) else panic("not hex"))
+    write_saved(saved_register)
     expect run_command("dump saved") == CommandResult { stdout: sample_holdings }
     expect run_command("who saved Cell 2").stdout.starts_with("4 copies, minimum 3\n")
     expect run_command("who saved Cell 6").stdout.starts_with("2 copies, minimum 2\n")
     expect run_command("stats saved").stdout.ends_with("depth\t3\ndepth limit\t8\n")
+  })
+}
+
+// A register with no volumes, which an earlier version could build.
+const saved_empty = """
+  4c415354434f500100080000000000000000000008000000000000000000080008000000000000000000080000000000
+  000000000800000000000000000008000000000000000000080000000000000000000800000000000000000008000000
+  000000000000080000000000000000c34ccb3c
+  """
+
+test "an empty register still answers" with scenarios {
+  with_register(() => {
+    write_saved(saved_empty)
+    for command in ["dump saved", "gaps saved", "check saved -"] {
+      expect run_command(command) == CommandResult {}
+    }
+
+    expect run_command("who saved Cell 1")
+      == CommandResult { exit_code: 1, stderr: "lastcopies: the register has no title \"Cell\"\n" }
+    expect run_command("gaps saved --library Yale") == CommandResult {
+      exit_code: 1,
+      stderr: "lastcopies: the register has no library \"Yale\"\n",
+    }
+
+    expect run_command("check saved -", input: "Cell\t1\tYale\n") == CommandResult {
+      exit_code: 1,
+      stdout: "Cell\t1\tYale\trefused\tthe register has no such volume\n",
+    }
   })
 }
 

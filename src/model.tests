@@ -91,9 +91,17 @@ test "the commands agree with the model" (
   scenarios.run(main.main, autostart: false, () => {
     write_file("held", lines_of(copies))
     write_file("promised", promised.join(""))
-    expect run_command(
-      "build held --promises promised --minimum {everywhere} --depth {depth} -o reg"
-    ) == CommandResult {}
+
+    // An empty file is refused, so the promises are left out if there are none.
+    option = if pledges.is_empty() { "" } else { "--promises promised" }
+    built = run_command("build held {option} --minimum {everywhere} --depth {depth} -o reg")
+    if copies.is_empty() {
+      expect built
+        == CommandResult { exit_code: 2, stderr: "lastcopies: held: this input is empty\n" }
+      return
+    }
+
+    expect built == CommandResult {}
     expect run_command("dump reg") == CommandResult { stdout: expected_dump(copies) }
     expect run_command("gaps reg") == CommandResult { stdout: expected_gaps(copies) }
     if copies.first() is some(first) {

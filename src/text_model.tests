@@ -176,8 +176,16 @@ fn Consortium.check(self, asks: [Ask]) -> CommandResult {
   CommandResult { exit_code: if approved.size == asks.size { 0 } else { 1 }, stdout }
 }
 
+// Writes a file, and returns the arguments for it. An empty one would be refused, so it's left out.
+fn given(option: Str, file: Str, lines: [Text]) -> Text {
+  write_file(file, lines.join(""))
+  if lines.is_empty() { "" } else { "{option} {file}" }
+}
+
+type Listings = List<Listing> where it.size > 0
+
 test "untidy files give exactly the model's output" (
-  listings: List<Listing>,
+  listings: Listings,
   any_pledges: List<Pledge>,
   everywhere: Small,
   first_asks: List<Ask>,
@@ -194,17 +202,15 @@ test "untidy files give exactly the model's output" (
   }))
 
   scenarios.run(main.main, autostart: false, () => {
-    write_file(
-      "first",
-      listings.filter(each => not each.is_in_second_file).map(each => each.line()).join(""),
-    )
-    write_file(
-      "second",
-      listings.filter(each => each.is_in_second_file).map(each => each.line()).join(""),
-    )
-    write_file("promised", pledges.map(pledge => pledge.line()).join(""))
-    expect run_command("build first second --promises promised --minimum {everywhere} -o reg")
-      == CommandResult {}
+    first = listings.filter(each => not each.is_in_second_file).map(each => each.line())
+    second = listings.filter(each => each.is_in_second_file).map(each => each.line())
+    inputs = [
+      given("", "first", first),
+      given("", "second", second),
+      given("--promises", "promised", pledges.map(pledge => pledge.line())),
+    ]
+
+    expect run_command("build {inputs.join(" ")} --minimum {everywhere} -o reg") == CommandResult {}
 
     expect run_command("dump reg") == CommandResult { stdout: model.dump() }
     expect run_command("gaps reg") == CommandResult { stdout: model.gaps(none) }
