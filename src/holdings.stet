@@ -10,7 +10,7 @@ import ./merger { Merger, gives, is_merged, is_owner_list, is_sum }
 import ./names { are_in_order }
 import ./owners { Library }
 import ./pool { Pool, SetNumber }
-import ./spellings { Spellings }
+import ./vetting { Vetting }
 
 pub data Volume { number: VolumeNumber, set: SetNumber }
 pub data Title { name: List<u8>, volumes: List<Volume> }
@@ -58,8 +58,7 @@ pub type Reader {
   libraries: Set<List<u8>> = Set(),
   titles: Map<List<u8>, List<Volume>> = Map(),
   sets: Pool = Pool.new(),
-  library_spellings: Spellings = Spellings.new(:library),
-  title_spellings: Spellings = Spellings.new(:title),
+  pub readonly vetting: Vetting = Vetting.new(),
 
   // A line usually has the same owners as the one before, and then they needn't be looked up.
   last_field: List<u8> = [],
@@ -107,7 +106,8 @@ pub fn Reader.new() -> Reader {
   Reader {}
 }
 
-pub fn Reader.add_line(edit self, line: [u8]) {
+// A wrong name is passed to `complain` and still added, so it's only complained of once.
+pub fn Reader.add_line(edit self, line: [u8], complain: fn(Str)) {
   // A line adds its own volume and the owners that it names, and changes nothing else.
   claim if succeeds {
     parse(line) returns (own_title, own_number, owner_names)
@@ -123,13 +123,9 @@ pub fn Reader.add_line(edit self, line: [u8]) {
   }
 
   (title, number, owner_names) = parse(line)
-  set = @set_for(owner_names)
-  edit volumes = @titles.get_or_insert_by(title, () => {
-    @title_spellings.add(title)
-    List<Volume>()
-  })
-
-  volumes.push(Volume { number, set })
+  if not @titles.has(title) { @vetting.add_title(title, complain) }
+  set = @set_for(owner_names, complain)
+  @titles.get_or_insert(title, []).push(Volume { number, set })
 }
 
 fn parse(line: [u8]) -> ([u8], VolumeNumber, [u8]) {
@@ -137,7 +133,7 @@ fn parse(line: [u8]) -> ([u8], VolumeNumber, [u8]) {
   (title, fields.number(volume, "volume"), owner_names)
 }
 
-fn Reader.set_for(edit self, field: [u8]) -> SetNumber {
+fn Reader.set_for(edit self, field: [u8], complain: fn(Str)) -> SetNumber {
   claim identical(@titles, old @titles)
   claim if succeeds { is_set_for(field, result, @sets.lists(), @libraries) }
   claim every set in 0..(old @sets).lists().size, name: List<u8> {
@@ -158,7 +154,7 @@ fn Reader.set_for(edit self, field: [u8]) -> SetNumber {
         @libraries.position(field.parts(',')[i].trim()) == Int(@scratch[i])
       }
 
-      library = library_for(name.trim(), edit @libraries, edit @library_spellings)
+      library = library_for(name.trim(), edit @libraries, edit @vetting, complain)
       @scratch.push(library)
     }
   }
@@ -181,13 +177,18 @@ spec fn keeps_numbers(before: Set<List<u8>>, after: Set<List<u8>>) -> Bool {
   }
 }
 
-fn library_for(name: [u8], edit libraries: Set<List<u8>>, edit seen: Spellings) -> Library {
+fn library_for(
+  name: [u8],
+  edit libraries: Set<List<u8>>,
+  edit vetting: Vetting,
+  complain: fn(Str),
+) -> Library {
   claim keeps_numbers(old libraries, libraries)
   claim if succeeds { libraries.position(name) == Int(result) }
 
   if libraries.position(name) is some(known) { return Library(known) }
 
-  seen.add(name)
+  vetting.add_owner(name, complain)
   libraries.add(name)
   Library(libraries.size - 1)
 }

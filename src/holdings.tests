@@ -1,6 +1,6 @@
 fn from_lines(lines: [Str]) -> Holdings {
   var reader = Reader.new()
-  for line in lines { reader.add_line(line) }
+  for line in lines { reader.add_line(line, reason => panic("{reason}")) }
   reader.finish()
 }
 
@@ -33,9 +33,9 @@ test "volumes with the same owners share a set, however they were listed" {
 }
 
 fn reason_for(line: [u8]) -> Text {
-  var reader = Reader.new()
-  reader.add_line(line) catch e { return e.reason }
-  "accepted"
+  var reader = Reader.new(), complaints = ""
+  reader.add_line(line, reason => complaints.add(reason)) catch e { return e.reason }
+  if reader.vetting.has_wrong_names { complaints } else { "accepted" }
 }
 
 test "a bad line is refused with its reason" {

@@ -65,30 +65,38 @@ GapOptions is cli.Cli
 // Why a command couldn't be carried out.
 data Problem { message: Text }
 
+// A build found names that have to be corrected, and has reported each of them.
+data WrongNames {}
+
 // Passes each line that isn't blank to `handle`. With no file, it reads standard input.
 fn each_line<E>(file: cli.File?, handle: fn([u8]) fails BadLine | E) {
-  each_line_of(io.reader_or_stdin(file?.path()), file?.text() else "standard input", handle)
+  each_line_of(
+    io.reader_or_stdin(file?.path()),
+    file?.text() else "standard input",
+    (line, _) => handle(line),
+  )
 }
 
-// Reads one of a build's inputs. It has to have a line, since a failed export leaves none.
-fn each_build_line(take input: io.Reader, name: Str, handle: fn([u8]) fails BadLine) {
+// Reads one of a build's inputs. It has to have a line, since a failed export leaves none. With
+// each line, `handle` gets a function that reports a mistake there and doesn't stop the reading.
+fn each_build_line(take input: io.Reader, name: Str, handle: fn([u8], fn(Str)) fails BadLine) {
   var is_empty = true
-  each_line_of(input, name, line => {
+  each_line_of(input, name, (line, line_number) => {
     is_empty = false
-    handle(line)
+    handle(line, reason => { _ = report(2, "{name}:{line_number}: {reason}") })
   })
 
   if is_empty { fail Problem { message: "{name}: this input is empty" } }
 }
 
-fn each_line_of<E>(take input: io.Reader, name: Str, handle: fn([u8]) fails BadLine | E) {
+fn each_line_of<E>(take input: io.Reader, name: Str, handle: fn([u8], Int) fails BadLine | E) {
   var line_number = 0
   input.each_line(line => {
     line_number += 1
 
     // Files that were joined by `cat` have a byte-order mark where each one began.
     unmarked = line.strip_prefix("\u{feff}") else line
-    if not unmarked.trim().is_empty() { handle(unmarked) }
+    if not unmarked.trim().is_empty() { handle(unmarked, line_number) }
   }) catch BadLine(bad) {
     fail Problem { message: "{name}:{line_number}: {bad.reason}" }
   }
@@ -154,12 +162,13 @@ fn build_register(inputs: [cli.FileOrDash], options: BuildOptions) {
     each_build_line(
       open_holdings(input, options),
       input.file()?.text() else "standard input",
-      line => reader.add_line(line),
+      (line, complain) => reader.add_line(line, complain),
     )
   }
 
   // If the output is really a file of holdings, say so before a promise misses one of its titles.
   refuse_to_destroy(options.out)
+  has_wrong_names = reader.vetting.has_wrong_names
   held = reader.finish()
 
   var promised = Promises.new(options.minimum)
@@ -167,10 +176,11 @@ fn build_register(inputs: [cli.FileOrDash], options: BuildOptions) {
     each_build_line(
       io.reader(file.path()),
       file.text(),
-      line => promised.add_line(line, held.titles),
+      (line, _) => promised.add_line(line, held.titles),
     )
   }
 
+  if has_wrong_names { fail WrongNames {} }
   built = build.build(held, promised, options.depth)
 
   // Building takes long enough for another program to have written there.
@@ -260,6 +270,7 @@ fn main() -> u8 {
   run(options.command) catch e {
     match e {
       Problem(problem) => report(2, problem.message)
+      WrongNames(_) => 2
       io.Error(error) => report(2, error.unquoted())
     }
   }

@@ -26,8 +26,13 @@ fn with_register(scene: fn()) {
   })
 }
 
-fn refused(message: Str) -> CommandResult {
-  CommandResult { exit_code: 2, stderr: "lastcopies: {message}\n" }
+fn refused(message: Str) -> CommandResult { refused_for([message]) }
+
+fn refused_for(messages: [Str]) -> CommandResult {
+  CommandResult {
+    exit_code: 2,
+    stderr: messages.map(message => "lastcopies: {message}\n").join(""),
+  }
 }
 
 test "the holdings read back" with scenarios {
@@ -373,6 +378,41 @@ test "a volume can't escape its promise under another spelling of its title" wit
       write_file("more", "{title}\t4\tBrown,Duke,Yale\n")
       expect run_command("build held more --minimum 1 --promises promised -o reg")
         == refused("more:1: \"{title}\" and \"Cell\" look like one title, so spell them alike")
+    }
+  })
+}
+
+test "one build reports each further spelling once, where it first appears" with scenarios {
+  with_register(() => {
+    write_file("more", "CELL\t8\tYALE,Duke,duke,YALE\n\nCELL\t9\tyale,YALE\n")
+    expect run_command("build held more - --minimum 1 -o reg", input: "cell\t1\tduke\n")
+      == refused_for([
+        "more:1: \"CELL\" and \"Cell\" look like one title, so spell them alike",
+        "more:1: \"YALE\" and \"Yale\" look like one library, so spell them alike",
+        "more:1: \"duke\" and \"Duke\" look like one library, so spell them alike",
+        "more:3: \"yale\" and \"Yale\" look like one library, so spell them alike",
+        "standard input:1: \"cell\" and \"Cell\" look like one title, so spell them alike",
+      ])
+    expect run_command("dump reg").stdout == sample_holdings
+  })
+}
+
+test "any other mistake stops the reading, and is reported after the names" with scenarios {
+  found = "more:1: \"YALE\" and \"Yale\" look like one library, so spell them alike"
+  with_register(() => {
+    write_file("more", "Cell\t8\tYALE,,DUKE\nCell\t9\tRICE\n")
+    expect run_command("build held more --minimum 1 -o reg")
+      == refused_for([found, "more:1: the library's name is empty"])
+
+    write_file("more", "Cell\t8\tYALE\n")
+    write_file("promised", "Mind\t1\t2\n")
+    for (arguments, message) in [
+      ("gone", "gone: no such file or folder"),
+      ("-", "standard input: this input is empty"),
+      ("--promises promised", "promised:1: the holdings have no title \"Mind\""),
+    ] {
+      expect run_command("build held more {arguments} --minimum 1 -o reg")
+        == refused_for([found, message])
     }
   })
 }

@@ -7,7 +7,9 @@ import ./promises { Promises }
 pub fn holdings_of(lines: [Str]) -> Holdings {
   var reader = holdings.Reader.new()
   for line in lines {
-    reader.add_line(line) catch e { panic("a test's holdings: {e.reason}") }
+    reader.add_line(line, reason => panic("a test's names: {reason}")) catch e {
+      panic("a test's holdings: {e.reason}")
+    }
   }
 
   reader.finish()

@@ -14,8 +14,9 @@ pub type Spellings { kind: Kind, by_appearance: Map<Text, Text> = Map() }
 
 pub fn Spellings.new(kind: Kind) -> Spellings { Spellings { kind } }
 
-// Takes a name whose bytes haven't been seen before.
-pub fn Spellings.add(edit self, field: [u8]) {
+// Takes a name whose bytes haven't been seen before. If it's a further spelling of an earlier one,
+// it returns a message that says so.
+pub fn Spellings.add(edit self, field: [u8]) -> Text? {
   name = fields.name(field, @kind.field)
   key = appearance(name)
   if key.is_empty() { fail BadLine { reason: "the {@kind.field} is empty" } }
@@ -25,11 +26,9 @@ pub fn Spellings.add(edit self, field: [u8]) {
     }
   }
 
-  if @by_appearance.put(key, name) is some(other) {
-    fail BadLine {
-      reason: "\"{name}\" and \"{other}\" look like one {@kind.name}, so spell them alike",
-    }
-  }
+  first = @by_appearance.get_or_insert(key, name)
+  if first == name { return none }
+  "\"{name}\" and \"{first}\" look like one {@kind.name}, so spell them alike"
 }
 
 // Spreadsheets put quotes around text that has a comma, and this is what's before that comma.

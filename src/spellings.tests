@@ -37,10 +37,11 @@ type Role = title | library
 
 // Returns how many titles or libraries these names make, or why they're refused.
 fn outcome(role: Role, names: [Text]) -> Text {
-  var reader = holdings.Reader.new()
+  var reader = holdings.Reader.new(), complaints = ""
   for name in names {
     line = if role is :title { "{name}\t1\tDuke" } else { "Cell\t1\t{name}" }
-    reader.add_line(line) catch e { return e.reason }
+    reader.add_line(line, reason => complaints.add(reason)) catch e { return e.reason }
+    if reader.vetting.has_wrong_names { return complaints }
   }
 
   held = reader.finish()
@@ -112,7 +113,10 @@ test "an exported line gives a copy for each real owner, or is refused" (
   })
 
   var reader = holdings.Reader.new()
-  reader.add_line("Cell\t1\t{whole_field.cell(cells.join(","))}") catch _ {
+  reader.add_line(
+    "Cell\t1\t{whole_field.cell(cells.join(","))}",
+    reason => panic("{reason}"),
+  ) catch _ {
     expect each_name is not :bare or whole_field is not :bare or members.has(:has_comma)
     return
   }
