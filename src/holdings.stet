@@ -58,7 +58,7 @@ pub type Reader {
   libraries: Set<List<u8>> = Set(),
   titles: Map<List<u8>, List<Volume>> = Map(),
   sets: Pool = Pool.new(),
-  pub readonly vetting: Vetting = Vetting.new(),
+  pub readonly vetting: Vetting,
 
   // A line usually has the same owners as the one before, and then they needn't be looked up.
   last_field: List<u8> = [],
@@ -100,10 +100,10 @@ spec fn is_set_for(field: [u8], set: Int, lists: [[Library]], libraries: Set<Lis
   }
 }
 
-pub fn Reader.new() -> Reader {
+pub fn Reader.new(take vetting: Vetting = Vetting.without_list()) -> Reader {
   claim every title: List<u8>, number: Int { not result.has_volume(title, number) }
 
-  Reader {}
+  Reader { vetting }
 }
 
 // A wrong name is passed to `complain` and still added, so it's only complained of once.

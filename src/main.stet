@@ -12,6 +12,7 @@ import ./owners { Library }
 import ./promises { Promises }
 import ./register { NotARegister, Register }
 import ./reports
+import ./vetting { Vetting }
 
 // The only way that a file changes is by one save of all that a finished build returned. So a
 // build that fails earlier leaves the old register alone, and so does every other command.
@@ -48,6 +49,7 @@ data BuildOptions {
   out: cli.File,        // where to save the register
   minimum: u32,         // the copies to keep of every volume
   promises: cli.File?,  // higher minimums, as lines of TITLE, VOLUMES and MINIMUM
+  members: cli.File?,   // the only libraries that may be owners, one on each line
   depth: u32 = 8,       // the most links to follow to rebuild an owner list
 }
 
@@ -148,6 +150,17 @@ fn refuse_to_destroy(out: cli.File) {
   }
 }
 
+fn read_members(members: cli.File?) -> Vetting {
+  file = members else return Vetting.without_list()
+  var vetting = Vetting.with_list()
+  each_build_line(
+    io.reader(file.path()),
+    file.text(),
+    (line, complain) => vetting.add_member(line, complain),
+  )
+  vetting
+}
+
 fn build_register(inputs: [cli.FileOrDash], options: BuildOptions) {
   claim before build.build(_, promises, depth_limit) {
     promises.everywhere == options.minimum and depth_limit == options.depth
@@ -157,7 +170,7 @@ fn build_register(inputs: [cli.FileOrDash], options: BuildOptions) {
     fail overwritten(file.text())
   }
 
-  var reader = holdings.Reader.new()
+  var reader = holdings.Reader.new(read_members(options.members))
   for input in inputs {
     each_build_line(
       open_holdings(input, options),

@@ -181,6 +181,7 @@ table Blank | text: Str {
 
 // Each input of a build, in the order that they're read, and a line that it could have.
 table Input | shown: Str       | line: Str {
+  members   | "members"        | "Yale\nDuke"
   first     | "first"          | "Cell\t1\tYale"
   piped     | "standard input" | "Cell\t1\tDuke"
   second    | "second"         | "Cell\t2\t"
@@ -204,7 +205,7 @@ test "a build goes ahead just if every input has a line that isn't blank" (
 
     before = read_file_bytes("reg")
     built = run_command(
-      "build first - second --promises promised --minimum 1 -o reg",
+      "build first - second --promises promised --members members --minimum 1 -o reg",
       input: texts[Int(Input.piped)],
     )
 
@@ -242,6 +243,7 @@ test "an option that's given twice is refused, since one value would be ignored"
     write_file("later", "Nature Physics\t*\t3\n")
     for (command, option) in [
       ("build held --minimum 2 --promises promised --promises later -o reg", "--promises"),
+      ("build held --minimum 2 --members one --members two -o reg", "--members"),
       ("build held --minimum 3 --minimum 1 -o reg", "--minimum"),
       ("gaps reg --title Cell --title 'Nature Physics'", "--title"),
       ("gaps reg --library Yale --library Brown", "--library"),
@@ -414,6 +416,83 @@ test "any other mistake stops the reading, and is reported after the names" with
       expect run_command("build held more {arguments} --minimum 1 -o reg")
         == refused_for([found, message])
     }
+  })
+}
+
+test "with a list, every owner that isn't a member is reported" with scenarios {
+  with_register(() => {
+    write_file(
+      "more",
+      "Cell\t1\tBrown,Yale,Yale Univ\nCELL\t2\tBrown,Yale Univ\nCell\t3\tBrown,none\n",
+    )
+    write_file("members", "Brown\nDuke\nYale\n")
+    expect run_command(
+      "build more - --minimum 2 --members members -o reg",
+      input: "Cell\t4\tDUKE,Duke,NONE\n",
+    )
+      == refused_for([
+        "more:1: \"Yale Univ\" isn't on the list of members",
+        "more:2: \"CELL\" and \"Cell\" look like one title, so spell them alike",
+        "more:3: \"none\" isn't on the list of members",
+        "standard input:1: \"DUKE\" isn't on the list of members, which spells it \"Duke\"",
+        "standard input:1: \"NONE\" isn't on the list of members",
+      ])
+    expect run_command(
+      "build - --minimum 2 --members members -o reg",
+      input: "Cell\t4\tYale,,none\n",
+    ) == refused("standard input:1: the library's name is empty")
+    expect run_command("dump reg").stdout == sample_holdings
+  })
+}
+
+test "a list only checks, so the register has the same bytes" with scenarios {
+  with_register(() => {
+    write_file("members", "Yale\nMIT\nRice\nDuke\nBrown\nAmherst\n")
+    expect run_command("build held --minimum 2 --promises promised --members members -o listed")
+      == CommandResult {}
+    expect read_file_bytes("listed") == read_file_bytes("reg")
+  })
+}
+
+test "an untidy list is accepted, and a member that holds nothing isn't registered" with scenarios {
+  with_register(() => {
+    write_file("held", "Cell\t1\tYale,4021\nCell\t2\tYale\n")
+    write_file("members", "\u{feff}Yale\r\n\r\n 4021 \r\nDuke\r\nYale")
+    expect run_command("build held --minimum 1 --members members -o reg") == CommandResult {}
+    verdicts = """
+      Cell\t1\tDuke\trefused\tthe register has no such library
+      Cell\t1\t4021\tapproved
+      Cell\t1\tYale\trefused\tit's needed for the minimum of 1
+
+      """
+
+    expect run_command("check reg -", input: "Cell\t1\tDuke\nCell\t1\t4021\nCell\t1\tYale\n")
+      == CommandResult { exit_code: 1, stdout: verdicts }
+  })
+}
+
+test "a list can't have a name that holdings couldn't, or be another of the files" with scenarios {
+  with_register(() => {
+    for (line, reason) in [
+      ("UC, Berkeley", "the library's name has a comma"),
+      ("\"UC", "commas separate the owners even between quotes, so take the quotes out"),
+      ("Yale\tDuke", "the library's name has a control character"),
+      ("Ya\u{feff}le", "the library's name has a byte-order mark in it"),
+      ("\u{a0}", "the library's name is empty"),
+    ] {
+      write_file("members", "Yale\n{line}\nYALE\n")
+      expect run_command("build held --minimum 1 --members members -o reg")
+        == refused("members:2: {reason}")
+    }
+
+    write_file("members", "Brown\nDuke\nRice\nYale\n")
+    expect run_command("build held --minimum 1 --members members -o members")
+      == not_replaced("members")
+    expect run_command("build held members --minimum 1 --members members -o reg") == refused(
+      "members:1: expected three fields with tabs between them: title, volume and owners"
+    )
+    expect run_command("build held --minimum 1 --members promised --promises promised -o reg")
+      == refused("promised:1: the library's name has a control character")
   })
 }
 

@@ -17,6 +17,22 @@ pub fn Spellings.new(kind: Kind) -> Spellings { Spellings { kind } }
 // Takes a name whose bytes haven't been seen before. If it's a further spelling of an earlier one,
 // it returns a message that says so.
 pub fn Spellings.add(edit self, field: [u8]) -> Text? {
+  (name, key) = @parse(field)
+  first = @by_appearance.get_or_insert(key, name)
+  if first == name { return none }
+  "\"{name}\" and \"{first}\" look like one {@kind.name}, so spell them alike"
+}
+
+// Returns the first spelling that was added for this name, if there is one.
+pub fn Spellings.find(self, field: [u8]) -> Text? {
+  (_, key) = @parse(field)
+  @by_appearance.get(key)
+}
+
+// Returns a name and its appearance, or fails if the field can't be a name.
+fn Spellings.parse(self, field: [u8]) -> (Str, Text) {
+  from field
+
   name = fields.name(field, @kind.field)
   key = appearance(name)
   if key.is_empty() { fail BadLine { reason: "the {@kind.field} is empty" } }
@@ -26,9 +42,7 @@ pub fn Spellings.add(edit self, field: [u8]) -> Text? {
     }
   }
 
-  first = @by_appearance.get_or_insert(key, name)
-  if first == name { return none }
-  "\"{name}\" and \"{first}\" look like one {@kind.name}, so spell them alike"
+  (name, key)
 }
 
 // Spreadsheets put quotes around text that has a comma, and this is what's before that comma.

@@ -1,21 +1,46 @@
 // Checks each name the first time that a build reads it. Text that can't be a name is a bad line.
 // A name that's only wrong is passed to `complain`, and the reading goes on to find the others.
 
+import ./fields { BadLine }
 import ./spellings { Spellings }
 
 pub type Vetting {
+  pub readonly members: Set<List<u8>>?,  // This is none if the build has no list.
   pub readonly has_wrong_names: Bool = false,
-  libraries: Spellings = Spellings.new(:library),
+  libraries: Spellings = Spellings.new(:library),  // With a list, these are only the members'.
   titles: Spellings = Spellings.new(:title),
 }
 
-pub fn Vetting.new() -> Vetting { Vetting {} }
+pub fn Vetting.without_list() -> Vetting { Vetting { members: none } }
+
+// Starts a list of members, which is filled before any holdings are read.
+pub fn Vetting.with_list() -> Vetting { Vetting { members: Set() } }
+
+// Takes a line of the list, which is one library's name.
+pub fn Vetting.add_member(edit self, line: [u8], complain: fn(Str)) {
+  edit members = @members else panic("this build has no list of members")
+  name = line.trim()
+  if name.has(',') { fail BadLine { reason: "the library's name has a comma" } }
+  if members.has(name) { return }
+
+  members.add(name)
+  if @libraries.add(name) is some(reason) { @refuse(reason, complain) }
+}
 
 pub fn Vetting.add_title(edit self, name: [u8], complain: fn(Str)) {
   if @titles.add(name) is some(reason) { @refuse(reason, complain) }
 }
 
 pub fn Vetting.add_owner(edit self, name: [u8], complain: fn(Str)) {
+  if @members is some(members) {
+    if members.has(name) { return }
+
+    // The two may differ in a way that doesn't show.
+    hint = if @libraries.find(name) is some(member) { ", which spells it \"{member}\"" } else { "" }
+    @refuse("\"{name.utf8_lossy()}\" isn't on the list of members{hint}", complain)
+    return
+  }
+
   if @libraries.add(name) is some(reason) { @refuse(reason, complain) }
 }
 
