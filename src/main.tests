@@ -263,6 +263,17 @@ test "the promises aren't read as holdings too, as they are by *.tsv" with scena
   })
 }
 
+test "a second file of promises isn't read as holdings, with its minimum as a copy" with scenarios {
+  with_register(() => {
+    write_file("a.tsv", "Cell\t1\tBrown,Duke,Yale\nCell\t2\tBrown,Duke\n")
+    write_file("p1", "Cell\t1\t3\n")
+    write_file("p2", "Cell\t2\t3\n")
+    expect run_command("build a.tsv --minimum 2 --promises p1 p2 -o r")
+      == refused("p2:1: the owner \"3\" is a number, and needs to be on a list of members")
+    expect read_file_bytes("r") is none
+  })
+}
+
 fn not_replaced(name: Str) -> CommandResult {
   refused("{name}: this isn't a register, so a build won't replace it")
 }
