@@ -87,3 +87,26 @@ test "a name that's quoted to keep its comma isn't two owners" {
 test "libraries whose names look different stay apart" {
   expect reason_for("Cell\t1\tNew York,Newyork,New York 2,Quebec,Qu\u{e9}bec") == "accepted"
 }
+
+type Digit = Int where 0 <= it <= 9
+
+test "a number is an owner just if it's a member, or has more than digits in it" (
+  first: Digit,
+  more: List<Digit>,
+  is_listed: Bool,
+) {
+  digits = "{first}{more.map(digit => "{digit}").join("")}"
+  for name in [digits, "L{digits}", "{digits} 1", "{digits}.5", "-{digits}", "{digits}\u{663}"] {
+    var vetting = if is_listed { Vetting.with_list() } else { Vetting.without_list() }
+    if is_listed {
+      for member in ["Yale", name] { vetting.add_member(member, reason => panic("{reason}")) }
+    }
+
+    var reader = Reader.new(vetting), is_accepted = true
+    reader.add_line("1984\t1\tYale, {name}", _ => { is_accepted = false }) catch _ {
+      is_accepted = false
+    }
+
+    expect is_accepted == (is_listed or name != digits)
+  }
+}

@@ -1,3 +1,5 @@
+import ./holdings
+
 // Returns the minimums for volumes 1, 2, 3 and 7 of Cell, and then for volume 1 of Nature.
 fn minimums_under(everywhere: u32, lines: [Str]) -> List<u32> {
   titles = [
@@ -30,4 +32,21 @@ test "a promise that can't be meant is refused" {
   expect minimums_under(1, ["{title}\t1\t2"]) fails BadLine { .. }
   expect minimums_under(1, ["Cell\t{each("3-1", "3-", "-3", "1-2-3", "")}\t2"]) fails BadLine { .. }
   expect minimums_under(1, ["Cell\t1\t-2"]) fails BadLine { .. }
+}
+
+type Padding = Int where 0 <= it <= 30
+
+test "no promise can pass for a line of holdings" (
+  first: u32,
+  last: u32?,
+  minimum: u32,
+  zeros: Padding,
+  spaces: Padding,
+) {
+  volumes: Text = if last is some(end) { "{min(first, end)}-{max(first, end)}" } else { "{first}" }
+  line = "Cell\t{volumes}\t{" ".repeat(spaces)}{"0".repeat(zeros)}{minimum}{" ".repeat(spaces)}"
+  expect minimums_under(0, [line]) succeeds
+
+  var reader = holdings.Reader.new()
+  expect reader.add_line(line, _ => {}) fails BadLine { .. }
 }
