@@ -1,7 +1,7 @@
 # Notes
 
 ## Open questions about the spec
-None.
+- **With no list of members, should a build go on after an owner that's only digits?** It stops there, as at any other bad line. The ticket has it go on for owners that aren't on the list, and a number most likely means that the whole file is promises. With a list, each such owner is reported.
 
 ## Rules that must always hold
 1. The approved withdrawals, taken together, never leave a volume below its minimum. A volume that's already below it loses nothing.
@@ -22,7 +22,8 @@ None.
 - A build is refused if two titles, or two libraries' names, differ only in case, the kind or number of spaces, invisible characters, apostrophes and quotation marks, the kind of dash, or how a letter or an accent was typed. One library would count as two copies, and half of a title would be without its promises. They aren't merged, so two journals whose titles differ only like that need a qualifier.
 - A name that has only spaces, invisible characters or quotation marks is empty, and is refused.
 - Quotes don't protect a comma. A library's name that starts with `"` and doesn't close it is refused, since it's a piece of a spreadsheet's cell.
-- A list of members has one library's name on each line, and may repeat one. It's refused if it has two spellings of one name, or a name that holdings couldn't have.
+- An owner whose name has only the digits 0 to 9 is refused unless it's on the list of members, since it may be a promise's minimum. A register that already has one still answers.
+- A list of members has one library's name on each line, and may repeat one. It's refused if it has two spellings of one name, or a name that holdings couldn't have, apart from one of digits.
 - With a list, every owner has to match a name on it exactly. The list only checks: a member that holds nothing isn't in the register, whose bytes are the same as without the list.
 - One build reports every owner that isn't on the list, and every further spelling of a library or a title, in the list or the holdings. Each such name gets one line on standard error, with the file and line where it first appears. A member's spelling is the one on the list, even if the holdings have another first.
 - A build reads the members, then the holdings in the order given, and then the promises, and reports in that order. Any other bad line stops the reading, and is reported after the names found so far.

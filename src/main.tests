@@ -364,7 +364,7 @@ test "a build goes ahead just if no file is in two roles, however it's named" (
   are_apart = not held.has(promised.file)
     and not (out is some(named) and (held.has(named.file) or named.file == promised.file))
 
-  // This line makes sense as holdings and as a promise.
+  // With 2 as a member, this line makes sense as holdings and as a promise.
   line = "Cell\t1\t2\n"
 
   // A file that isn't an input is empty, so that it can be the output.
@@ -375,7 +375,9 @@ test "a build goes ahead just if no file is in two roles, however it's named" (
       file_details.make_symlink(system.any_path(file.name), "./{file.name}-link")
     }
 
-    options = "--minimum 1 --promises {promised.path()} -o {out?.path() else "reg"}"
+    write_file("members", "2\n")
+    options =
+      "--minimum 1 --members members --promises {promised.path()} -o {out?.path() else "reg"}"
     expect run_command("build {first.path()} {second.path()} {options}").exit_code
       == if are_apart { 0 } else { 2 }
     for file in Stored.all {
@@ -578,6 +580,28 @@ test "an empty register still answers" with scenarios {
       exit_code: 1,
       stdout: "Cell\t1\tYale\trefused\tthe register has no such volume\n",
     }
+  })
+}
+
+// A register in which Cell 2 is held by Duke and 3, which an earlier version could build.
+const saved_with_number = """
+  4c415354434f5001020100000000000000030000000000000009200000000000000000053344756b6501040000000000
+  000000000000000000000800000000000000000443656c6c080100000000000000000000000000000000080000000000
+  000000010200000000000000000000000000000008000000000000000002000000000000000001000000000000000902
+  000000000000000001010000000000000000000000000000000800000000000000000102000000000000000000000000
+  000000080000000000000000010100000000000000000000000000000008000000000000000001010000000000000000
+  0000000000000008000000000000000001000000000000000000000000000000000800000000000000006047383e
+  """
+
+test "a register with a library of digits still answers" with scenarios {
+  with_register(() => {
+    write_saved(saved_with_number)
+    expect run_command("who saved Cell 2")
+      == CommandResult { stdout: "2 copies, minimum 1\n3\nDuke\n" }
+    expect run_command("dump saved") == CommandResult { stdout: "Cell\t2\t3,Duke\n" }
+    expect run_command("gaps saved --library 3") == CommandResult {}
+    expect run_command("check saved -", input: "Cell\t2\t3\n")
+      == CommandResult { stdout: "Cell\t2\t3\tapproved\n" }
   })
 }
 

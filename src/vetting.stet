@@ -41,6 +41,13 @@ pub fn Vetting.add_owner(edit self, name: [u8], complain: fn(Str)) {
     return
   }
 
+  // Otherwise a file of promises could be read as holdings, with each minimum as a copy.
+  if not name.is_empty() and name.all(byte => byte.is_digit()) {
+    fail BadLine {
+      reason: "the owner \"{name.utf8_lossy()}\" is a number, and needs to be on a list of members",
+    }
+  }
+
   if @libraries.add(name) is some(reason) { @refuse(reason, complain) }
 }
 
