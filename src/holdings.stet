@@ -72,6 +72,7 @@ pub type Reader {
     every line in lines { line.set < @sets.lists().size }
   }
   claim if @last_set is some(set) { is_set_for(@last_field, set, @sets.lists(), @libraries) }
+  claim @vetting.has_wrong_names or every name in @libraries { not @vetting.is_outsider(name) }
 
 // Whether a line has been read for this volume.
 pub spec fn Reader.has_volume(self, title: [u8], number: Int) -> Bool {
@@ -108,6 +109,8 @@ pub fn Reader.new(take vetting: Vetting = Vetting.without_list()) -> Reader {
 
 // A wrong name is passed to `complain` and still added, so it's only complained of once.
 pub fn Reader.add_line(edit self, line: [u8], complain: fn(Str)) {
+  claim identical(@vetting.members, old @vetting.members)
+
   // A line adds its own volume and the owners that it names, and changes nothing else.
   claim if succeeds {
     parse(line) returns (own_title, own_number, owner_names)
@@ -202,6 +205,10 @@ pub fn Reader.finish(take self) -> Holdings {
   claim every title: List<u8>, number: Int, library: List<u8> {
     result.has_copy(title, number, library) == @has_copy(title, number, library)
   }
+
+  // Unless a name was wrong, the list has every library.
+  claim @vetting.has_wrong_names
+    or every name in result.libraries { not @vetting.is_outsider(name) }
 
   spec reader = self
   Reader { libraries, titles, sets, .. } = take self

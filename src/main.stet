@@ -151,6 +151,8 @@ fn refuse_to_destroy(out: cli.File) {
 }
 
 fn read_members(members: cli.File?) -> Vetting {
+  claim if succeeds { (result.members is none) == (members is none) }
+
   file = members else return Vetting.without_list()
   var vetting = Vetting.with_list()
   each_build_line(
@@ -158,12 +160,22 @@ fn read_members(members: cli.File?) -> Vetting {
     file.text(),
     (line, complain) => vetting.add_member(line, complain),
   )
+
   vetting
 }
 
 fn build_register(inputs: [cli.FileOrDash], options: BuildOptions) {
   claim before build.build(_, promises, depth_limit) {
     promises.everywhere == options.minimum and depth_limit == options.depth
+  }
+
+  // With a list of members, nobody else is counted as a copy.
+  claim before build.build(held, _, _) {
+    options.members is none
+      or last read_members(file) returned vetting
+        and file == options.members
+        and vetting.members is some(members)
+        and every library in held.libraries { members.has(library) }
   }
 
   if options.promises is some(file) and io.is_same_file(file.path(), options.out.path()) {

@@ -11,13 +11,31 @@ pub type Vetting {
   titles: Spellings = Spellings.new(:title),
 }
 
+// Whether there's a list, and this name isn't on it.
+pub spec fn Vetting.is_outsider(self, name: [u8]) -> Bool {
+  @members is some(members) and not members.has(name)
+}
+
 pub fn Vetting.without_list() -> Vetting { Vetting { members: none } }
 
 // Starts a list of members, which is filled before any holdings are read.
-pub fn Vetting.with_list() -> Vetting { Vetting { members: Set() } }
+pub fn Vetting.with_list() -> Vetting {
+  claim every name: List<u8> { result.is_outsider(name) }
+
+  Vetting { members: Set() }
+}
 
 // Takes a line of the list, which is one library's name.
 pub fn Vetting.add_member(edit self, line: [u8], complain: fn(Str)) {
+  claim @members is not none
+
+  // A line adds its own name to the list, and no other.
+  claim if succeeds {
+    every name: List<u8> {
+      @is_outsider(name) == ((old self).is_outsider(name) and name != line.trim())
+    }
+  }
+
   edit members = @members else panic("this build has no list of members")
   name = line.trim()
   if name.has(',') { fail BadLine { reason: "the library's name has a comma" } }
@@ -32,6 +50,10 @@ pub fn Vetting.add_title(edit self, name: [u8], complain: fn(Str)) {
 }
 
 pub fn Vetting.add_owner(edit self, name: [u8], complain: fn(Str)) {
+  claim if succeeds and @members is not none {
+    @has_wrong_names == (old @has_wrong_names or @is_outsider(name))
+  }
+
   if @members is some(members) {
     if members.has(name) { return }
 
