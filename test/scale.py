@@ -53,17 +53,36 @@ def gap_line(title, first, last, held):
 
 
 def lastcopies(*arguments, exit_code=0):
-    """Runs a command with its output in the file `out`."""
+    """Runs a command with its output in the file `out`, and returns its lines of errors."""
     start = time.monotonic()
     with open("out", "w") as out:
-        code = subprocess.run([os.environ["PROGRAM"], *arguments], stdout=out).returncode
+        command = [os.environ["PROGRAM"], *arguments]
+        done = subprocess.run(command, stdout=out, stderr=subprocess.PIPE, text=True)
     print(f"{time.monotonic() - start:6.2f} s  {' '.join(arguments)}")
-    assert code == exit_code, f"the exit code was {code}"
+    assert done.returncode == exit_code, f"the exit code was {done.returncode}: {done.stderr}"
+    return done.stderr.splitlines()
 
 
 def printed():
     with open("out") as out:
         return out.read()
+
+
+def check_members():
+    """A list leaves the register the same, and one build reports each of very many strangers."""
+    with open("members", "w") as members:
+        members.writelines(f"{name}\n" for name in LIBRARIES)
+    strangers = [f"Stranger {number}" for number in range(100_000)]
+    with open("more", "w") as more:
+        more.writelines(f"Cell\t1\tL000,{name}\n" for name in strangers * 2)
+
+    options = ["--minimum", str(MINIMUM), "--promises", "promised", "--members", "members"]
+    lastcopies("build", "held", *options, "-o", "listed")
+    assert lastcopies("build", "held", "more", *options, "-o", "listed", exit_code=2) == [
+        f'lastcopies: more:{line}: "{name}" isn\'t on the list of members'
+        for line, name in enumerate(strangers, 1)
+    ]
+    assert filecmp.cmp("reg", "listed", shallow=False)
 
 
 def main(wanted_volumes):
@@ -100,6 +119,8 @@ def main(wanted_volumes):
     print(stats, f"{copies} copies, {os.path.getsize('held')} bytes in, {size} bytes out")
     assert stats["volumes"] == volumes and stats["depth"] <= 8
     assert stats["stored changes"] < 3 * stats["owner sets"] and size < 5 * volumes
+
+    check_members()
 
     lastcopies("dump", "reg")
     assert filecmp.cmp("held", "out", shallow=False)
