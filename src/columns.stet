@@ -213,6 +213,8 @@ fn pack(numbers: [Size], smallest: Size, width: Size, edit bits: List<u8>) {
   }
 }
 
+pub fn empty() -> Column { Column { size: 0, directory: [], bits: [] } }
+
 // Moves past the next column, without looking at its numbers.
 pub fn next(edit input: cursor.Cursor) -> Column {
   claim if parse(old input.rest) is some((numbers, rest)) {

@@ -1,5 +1,5 @@
-// A sorted list of names in a register: a column of where each name ends, then a varint for the
-// size of them all, and then their bytes.
+// A list of names in a register: a column of where each name ends, then a varint for the size of
+// them all, and then their bytes. A list has to be sorted if it's to be searched.
 
 must not panic
 
@@ -47,16 +47,16 @@ pub spec fn are_in_order(names: [[u8]]) -> Bool {
 
 // ## Writing and reading
 
-pub fn put(edit out: List<u8>, sorted_names: [[u8]]) {
+pub fn put(edit out: List<u8>, list: [[u8]]) {
   claim out.starts_with(old out)
   claim every file: List<u8> {
-    if file.starts_with(out) { is_between(file, old out.size, out.size, sorted_names) }
+    if file.starts_with(out) { is_between(file, old out.size, out.size, list) }
   }
 
   var text = List<u8>(), ends = List<Size>()
-  for at, name in sorted_names {
+  for at, name in list {
     invariant ends.size == at, start_of(ends, at) == text.size, are_ends(ends, text.size)
-    invariant every i in 0..at { text[start_of(ends, i)..ends[i]] == sorted_names[i] }
+    invariant every i in 0..at { text[start_of(ends, i)..ends[i]] == list[i] }
 
     text.extend(name)
     ends.push(text.size)
@@ -65,6 +65,8 @@ pub fn put(edit out: List<u8>, sorted_names: [[u8]]) {
   columns.put(edit out, ends.size, index => ends[index])
   cursor.put_length_prefixed(edit out, text)
 }
+
+pub fn empty() -> Names { Names { ends: columns.empty(), text: [] } }
 
 pub fn next(edit input: cursor.Cursor) -> Names {
   claim if parse(old input.rest) is some((names, rest)) {
