@@ -1,11 +1,15 @@
 // The register file. Its parts are read in place, so a question about one volume unpacks no others.
 //
-//   8 bytes       "LASTCOP" and the format's version, which is 1
+//   8 bytes       "LASTCOP" and the format's version, which is 1, or 2 if there are records
+//   record table  only in version 2, the recorded withdrawals (records.stet)
 //   names         the libraries (names.stet)
 //   names         the titles
 //   set table     the owner sets (set_table.stet)
 //   volume table  each volume's minimum and set number (volume_table.stet)
 //   4 bytes       the CRC-32C of all that, lowest byte first
+//
+// A program from before version 2 doesn't take such a file for a register, so it can neither count
+// a withdrawn copy nor replace the records.
 
 import crc
 import cursor
@@ -15,12 +19,14 @@ import ./holdings { Holdings, Volume, is_named }
 import ./names { Names }
 import ./owners { Library, is_rising }
 import ./promises { Promises }
+import ./records { Record, RecordTable }
 import ./set_table { SetTable }
 import ./tree { Node }
 import ./volume_table { Entry, VolumeTable }
 import ./withdrawals { Stock }
 
 pub const signature = "LASTCOP\u{1}"
+const signature_with_records = "LASTCOP\u{2}"
 
 pub data NotARegister {}
 
@@ -29,6 +35,8 @@ pub type Register {
   pub readonly titles: Names,
   pub readonly sets: SetTable,
   pub readonly volumes: VolumeTable,
+  pub readonly records: RecordTable,
+  listing: [u8],  // The bytes of all but the records, which only a build changes.
 }
 
 // ## What the bytes mean
@@ -87,7 +95,7 @@ spec fn is_entry_for(
 spec fn has_checksum(file: [u8]) -> Bool {
   end = file.size - 4
   file.size <= Size.max_items()
-    and file.starts_with(signature)
+    and (file.starts_with(signature) or file.starts_with(signature_with_records))
     and end >= signature.size
     and file.load_le32(end) == crc.crc32c(0, file[..end])
 }
@@ -164,7 +172,26 @@ fn lay_out_volumes(
   layout
 }
 
+// Returns the file for this register with these records in place of its own.
+pub fn Register.with_records(self, sorted: [Record]) -> List<u8> {
+  var out = List<u8>()
+  if sorted.is_empty() {
+    out.extend(signature)
+  } else {
+    out.extend(signature_with_records)
+    records.put(edit out, sorted)
+  }
+
+  out.extend(@listing)
+  out.put_le32(crc.crc32c(0, out))
+  out
+}
+
 // ## Reading
+
+pub fn has_signature(file: [u8]) -> Bool {
+  file.starts_with(signature) or file.starts_with(signature_with_records)
+}
 
 // The checksum catches accidents. A file that was made to pass it gives `Damaged` from whichever
 // later call meets something impossible.
@@ -172,7 +199,9 @@ pub fn open(file: [u8]) -> Register {
   claim never panics
   claim terminates
   claim if succeeds { has_checksum(file) }
-  claim if has_checksum(file) and parse(file[signature.size..file.size - 4]) is some(parts) {
+  claim if has_checksum(file)
+      and file.starts_with(signature)
+      and parse(file[signature.size..file.size - 4]) is some(parts) {
     succeeds
       and result.libraries.contents() == parts.libraries
       and result.titles.contents() == parts.titles
@@ -180,12 +209,14 @@ pub fn open(file: [u8]) -> Register {
       and result.volumes.rows() == parts.volumes
   }
 
-  if not file.starts_with(signature) { fail NotARegister {} }
+  if not has_signature(file) { fail NotARegister {} }
   end = file.size - 4
   if end < signature.size or file.le32(end) != crc.crc32c(0, file[..end]) { fail Damaged {} }
 
   var input = cursor.new(file[signature.size..end])
   register = Register {
+    records: if file.starts_with(signature) { records.empty() } else { records.next(edit input) },
+    listing: input.rest,
     libraries: names.next(edit input),
     titles: names.next(edit input),
     sets: set_table.next(edit input),

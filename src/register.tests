@@ -1,4 +1,4 @@
-import ./samples { register_of }
+import ./samples { register_of, with_records }
 
 fn sample() -> List<u8> {
   register_of(
@@ -25,8 +25,20 @@ test "a volume is found with its owners and its minimum" {
   }
 }
 
+fn sample_with_records() -> List<u8> { with_records(sample(), [("Cell", 3, "B"), ("Gut", 1, "D")]) }
+
+test "records are kept beside the holdings, and leave no trace once they're gone" {
+  file = sample_with_records()
+  stored = open(file)
+  expect stored.records.list() == [
+    Record { title: "Cell", number: 3, library: "B" },
+    Record { title: "Gut", number: 1, library: "D" },
+  ]
+  expect stored.with_records([]) == sample()
+}
+
 test "a register with any bit flipped, or cut short anywhere, is refused" {
-  file = sample()
+  file = each(sample(), sample_with_records())
   for at in 0..file.size {
     expect open(file[..at]) fails _
     for bit in 0..8 {

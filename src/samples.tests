@@ -3,6 +3,8 @@
 import ./build
 import ./holdings { Holdings }
 import ./promises { Promises }
+import ./records { Record }
+import ./register
 
 pub fn holdings_of(lines: [Str]) -> Holdings {
   var reader = holdings.Reader.new()
@@ -24,4 +26,15 @@ pub fn register_of(lines: [Str], promise_lines: [Str] = []) -> List<u8> {
   }
 
   build.build(held, promised, 8)
+}
+
+// Returns a register with these records, each a title, a volume and a library, in order.
+pub fn with_records(file: [u8], named: [(Str, u32, Str)]) -> List<u8> {
+  sorted = named.map(((title, number, library)) => Record {
+    title: title.bytes,
+    number,
+    library: library.bytes,
+  })
+
+  register.open(file).with_records(sorted) catch _ { panic("a test's register is damaged") }
 }
