@@ -3,6 +3,7 @@
 import ./columns { Damaged }
 import ./fields { VolumeNumber }
 import ./owners { Library, is_rising }
+import ./records { Span }
 import ./register { Register }
 import ./volume_table { Entry }
 
@@ -13,30 +14,42 @@ pub data Gap { first: VolumeNumber, last: VolumeNumber }
 pub type Finder {
   pub readonly stored: Register,
   pub readonly library: Library?,
-  is_held: List<Bool?>,  // The answer for each set that has been rebuilt so far.
+  copies: List<u32?>,  // For each set that has been rebuilt so far, how many of its owners count.
 }
-  claim @is_held.size == @stored.sets.rows().parents.size
-  claim every set, known in @is_held { known is none or known == @counts(set) }
+  claim @copies.size == @stored.sets.rows().parents.size
+  claim every set, known in @copies { known is none or known == @count_in(set) }
 
-// Whether a volume with these owners counts as held.
-spec fn Finder.counts(self, set: Int) -> Bool {
+// How many of a set's owners count. It's only for claims, and gives none if the set is damaged.
+fn Finder.count_in(self, set: Size) -> u32? {
+  count_copies(@stored, @library, set) catch _ { none }
+}
+
+fn count_copies(stored: Register, library: Library?, set: Size) -> u32 {
+  listed = stored.sets.owners(set)
+  if library is some(own) { u32(listed.has(own)) } else { u32.of(listed.size) else fail Damaged {} }
+}
+
+// Whether a volume of the title with this span counts as held.
+spec fn Finder.counts(self, title: Span, entry: Entry) -> Bool {
   if @library is some(library) {
-    @stored.sets.rows().is_owner(set, library)
+    @stored.is_holder(title, entry, library)
   } else {
-    any library: Library { @stored.sets.rows().is_owner(set, library) }
+    any library: Library { @stored.is_holder(title, entry, library) }
   }
 }
 
 // Whether a volume that isn't held has a part of the run on each side. The consortium's run goes
 // from the title's first listed volume to its last, even if nobody has those. A library's run goes
 // from the first volume that it holds to the last.
-pub spec fn Finder.is_missing(self, entries: [Entry], number: Int) -> Bool {
-  any entry in entries { @is_in_run(entry) and entry.number <= number }
-    and any entry in entries { @is_in_run(entry) and entry.number >= number }
-    and not any entry in entries { entry.number == number and @counts(entry.set) }
+pub spec fn Finder.is_missing(self, title: Span, entries: [Entry], number: Int) -> Bool {
+  any entry in entries { @is_in_run(title, entry) and entry.number <= number }
+    and any entry in entries { @is_in_run(title, entry) and entry.number >= number }
+    and not any entry in entries { entry.number == number and @counts(title, entry) }
 }
 
-spec fn Finder.is_in_run(self, entry: Entry) -> Bool { @library is none or @counts(entry.set) }
+spec fn Finder.is_in_run(self, title: Span, entry: Entry) -> Bool {
+  @library is none or @counts(title, entry)
+}
 
 pub spec fn is_in_gap(gaps: [Gap], number: Int) -> Bool {
   any gap in gaps { gap.first <= number <= gap.last }
@@ -52,7 +65,7 @@ pub spec fn are_apart(gaps: [Gap]) -> Bool {
 pub fn Finder.new(stored: Register, library: Library?) -> Finder {
   claim identical(result.stored, stored), result.library == library
 
-  Finder { stored, library, is_held: List<Bool?>.filled(stored.sets.size(), none) }
+  Finder { stored, library, copies: List<u32?>.filled(stored.sets.size(), none) }
 }
 
 pub fn Finder.gaps(edit self, title: Size) -> List<Gap> {
@@ -62,31 +75,36 @@ pub fn Finder.gaps(edit self, title: Size) -> List<Gap> {
   claim if succeeds {
     are_apart(result)
       and @stored.volumes.run(title) returns entries
-      and every number: Int { is_in_gap(result, number) == @is_missing(entries, number) }
+      and @stored.records_of(title) returns recorded
+      and every number: Int {
+        is_in_gap(result, number) == @is_missing(recorded, entries, number)
+      }
   }
 
   // It only fails if the register is damaged.
   claim if @stored.volumes.run(title) returns entries
-      and every entry in entries { @stored.sets.owners(entry.set) succeeds } {
+      and @stored.records_of(title) returns recorded
+      and every entry in entries { @stored.holders(recorded, entry) succeeds } {
     succeeds
   }
 
-  entries = @stored.volumes.run(title)
+  (entries, recorded) = (@stored.volumes.run(title), @stored.records_of(title))
   var held = List<VolumeNumber>()
   for at, entry in entries {
     invariant every number: VolumeNumber {
-      held.has(number) == any each in entries[..at] { each.number == number and @counts(each.set) }
+      held.has(number)
+        == any each in entries[..at] { each.number == number and @counts(recorded, each) }
     }
 
-    if @holds(entry.set) { held.push(entry.number) }
+    if @holds(recorded, entry) { held.push(entry.number) }
   }
 
   prove every entry in entries {
-    if @counts(entry.set) { held.has(entry.number) }
+    if @counts(recorded, entry) { held.has(entry.number) }
   }
 
   prove every number in held {
-    any entry in entries { entry.number == number and @counts(entry.set) }
+    any entry in entries { entry.number == number and @counts(recorded, entry) }
   }
 
   if @library is none {
@@ -100,18 +118,21 @@ pub fn Finder.gaps(edit self, title: Size) -> List<Gap> {
   }
 }
 
-fn Finder.holds(edit self, set: Size) -> Bool {
+fn Finder.holds(edit self, title: Span, entry: Entry) -> Bool {
   claim identical(@stored, old @stored), @library == old @library
-  claim if succeeds { result == @counts(set) }
-  claim if @stored.sets.owners(set) succeeds { succeeds }
+  claim if succeeds { result == @counts(title, entry) }
+  claim if @stored.holders(title, entry) succeeds { succeeds }
 
-  if set >= @is_held.size { fail Damaged {} }
-  if @is_held[set] is some(known) { return known }
+  if entry.set >= @copies.size { fail Damaged {} }
+  copies = @copies[entry.set] else count_copies(@stored, @library, entry.set)
+  @copies[entry.set] = copies
+  if copies == 0 { return false }
 
-  libraries = @stored.sets.owners(set)
-  answer = if @library is some(library) { libraries.has(library) } else { not libraries.is_empty() }
-  @is_held[set] = answer
-  answer
+  gone = @stored.withdrawers(title, entry.number)
+  if @library is some(library) { return not gone.has(library) }
+
+  // The set only has to be rebuilt again if the records could have taken all of its copies.
+  copies > gone.size or not @stored.holders(title, entry).is_empty()
 }
 
 // Returns the volumes from `first` to `last` that aren't in `held`.

@@ -230,7 +230,7 @@ fn who(stored: Register, title: Str, volume: u32) -> u8 {
   index = stored.titles.find(title.trim()) else return report_unknown("title", title)
   entry =
     stored.volumes.find(index, volume) else return report(1, "\"{title}\" has no volume {volume}")
-  io.with_stdout(print => print(reports.holders(stored, entry)))
+  io.with_stdout(print => print(reports.holders(stored, index, entry)))
   0
 }
 

@@ -19,7 +19,7 @@ import ./holdings { Holdings, Volume, is_named }
 import ./names { Names }
 import ./owners { Library, is_rising }
 import ./promises { Promises }
-import ./records { Record, RecordTable }
+import ./records { Record, RecordTable, Span }
 import ./set_table { SetTable }
 import ./tree { Node }
 import ./volume_table { Entry, VolumeTable }
@@ -90,6 +90,13 @@ spec fn is_entry_for(
     and promises.is_minimum(title, volume.number, entry.minimum)
     and holdings.sets.lists().get(volume.set) is some(list)
     and sets.stores(entry.set, list, sets.depth_limit)
+}
+
+// Whether the holdings list this library for a volume, and it hasn't withdrawn its copy.
+pub spec fn Register.is_holder(self, title: Span, entry: Entry, library: Library) -> Bool {
+  @sets.rows().is_owner(entry.set, library)
+    and @withdrawers(title, entry.number) returns gone
+    and not gone.has(library)
 }
 
 spec fn has_checksum(file: [u8]) -> Bool {
@@ -235,6 +242,26 @@ pub fn Register.find_library(self, name: [u8]) -> Library? {
   claim if succeeds and result is some(library) { @libraries.at(library) == name }
 
   Library.of(try @libraries.find(name)) else fail Damaged {}
+}
+
+pub fn Register.records_of(self, title: Size) -> Span { @records.span(@titles.at(title)) }
+
+// Returns the register's libraries that have withdrawn a volume of the title with this span.
+pub fn Register.withdrawers(self, title: Span, number: VolumeNumber) -> List<Library> {
+  var found = List<Library>()
+  for name in @records.withdrawers(title, number) {
+    if @find_library(name) is some(library) { found.push(library) }
+  }
+
+  found
+}
+
+// Returns the libraries that still hold a volume of the title with this span.
+pub fn Register.holders(self, title: Span, entry: Entry) -> List<Library> {
+  gone = @withdrawers(title, entry.number)
+  var holders = @sets.owners(entry.set)
+  if not gone.is_empty() { holders.retain(owner => not gone.has(owner)) }
+  holders
 }
 
 // Returns a volume's owners and its minimum, or none if the title has no such volume.

@@ -8,8 +8,8 @@ import ./register { Register }
 import ./volume_table { Entry }
 
 // Says how many copies of a volume there are, and then has a line for each owner.
-pub fn holders(stored: Register, entry: Entry) -> List<u8> {
-  libraries = stored.sets.owners(entry.set)
+pub fn holders(stored: Register, title: Size, entry: Entry) -> List<u8> {
+  libraries = stored.holders(stored.records_of(title), entry)
   warning = if libraries.size < entry.minimum { " (below the minimum)" } else { "" }
   var text =
     concat(["{libraries.size.with_noun("copy", "copies")}, minimum {entry.minimum}{warning}\n"])
@@ -56,16 +56,21 @@ pub fn stats(stored: Register) -> Text {
 pub fn dump(stored: Register, print: fn([u8]) fails io.Error) {
   library_names = stored.libraries.list()
   var line = List<u8>(), owner_field = List<u8>(), last_set: Size? = none
+  var listed = List<Library>(), last_gone = List<Library>()
   for title in 0..stored.titles.size() {
-    name = stored.titles.at(title)
+    (name, recorded) = (stored.titles.at(title), stored.records_of(title))
     for entry in stored.volumes.run(title) {
-      if last_set != entry.set {
-        last_set = entry.set
+      gone = stored.withdrawers(recorded, entry.number)
+      if last_set != entry.set or last_gone != gone {
+        if last_set != entry.set { listed = stored.sets.owners(entry.set) }
         owner_field.clear()
-        for i, library in stored.sets.owners(entry.set) {
-          if i > 0 { owner_field.push(',') }
+        for library in listed {
+          if gone.has(library) { continue }
+          if not owner_field.is_empty() { owner_field.push(',') }
           owner_field.extend(library_names.get(library) else fail Damaged {})
         }
+
+        (last_set, last_gone) = (entry.set, gone)
       }
 
       line.clear()

@@ -1,7 +1,7 @@
 import crc
 import ./batch { Batch }
 import ./columns
-import ./samples { register_of }
+import ./samples { register_of, with_records }
 
 fn ask_everything(file: [u8]) {
   stored = register.open(file)
@@ -14,12 +14,13 @@ fn ask_everything(file: [u8]) {
   var proposed = Batch.new(stored)
   proposed.add_line("Cell\t3\tB")
   _ = proposed.decide()
-  if stored.volumes.find(0, 3) is some(entry) { _ = holders(stored, entry) }
+  if stored.volumes.find(0, 3) is some(entry) { _ = holders(stored, 0, entry) }
 }
 
 test "a changed register with a correct checksum can't crash or hang a report" {
-  file =
+  built =
     register_of(["Cell\t2\tA,B", "Cell\t3\tA,B,C", "Cell\t9\tB,C", "Mind\t1\t"], ["Cell\t3\t2"])
+  file = each(built, with_records(built, [("Cell", 3, "A"), ("Cell", 9, "B"), ("Gut", 1, "D")]))
   ask_everything(file)
   end = file.size - 4
   var found_damaged = 0
@@ -34,4 +35,17 @@ test "a changed register with a correct checksum can't crash or hang a report" {
   }
 
   expect found_damaged > 0
+}
+
+test "a recorded copy isn't held, and its volume stays with its minimum" {
+  built = register_of(["T\t1\tA,B", "T\t2\tA,B", "T\t3\tA,B", "T\t4\tA,B", "U\t2\tA,B"])
+  file = with_records(built, [("T", 1, "A"), ("T", 1, "B"), ("T", 2, "A"), ("T", 3, "C")])
+  stored = register.open(file)
+  var text = List<u8>()
+  dump(stored, line => text.extend(line))
+  expect text == "T\t1\t\nT\t2\tB\nT\t3\tA,B\nT\t4\tA,B\nU\t2\tA,B\n".bytes
+
+  answers = stored.volumes.run(0).map(entry => holders(stored, 0, entry))
+  expect answers[0] == "0 copies, minimum 1 (below the minimum)\n".bytes
+  expect answers[1] == "1 copy, minimum 1\nB\n".bytes
 }
