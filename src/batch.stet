@@ -1,37 +1,23 @@
-// A file of proposed withdrawals, whose lines are TITLE, VOLUME and LIBRARY, earliest first.
+// Decides a file of proposed withdrawals, earliest first, from what a register says.
 
 part proofs/batch
 
-import io
 import ./fields { VolumeNumber }
 import ./owners { Library, is_rising }
 import ./register { Register }
+import ./requests { Ask, Outcome }
 import ./withdrawals { Decision, Request, Stock }
 
-// What one line asks for.
-pub data Ask { title: Text, number: VolumeNumber, library: Text }
-
-pub type Outcome =
-  | approved
-  | not_held
-  | already_withdrawn
-  | needed(minimum: Size)
-  | unknown_volume
-  | unknown_library
-
-// A request is looked up as it's read, and they're all decided together later.
+// Each request is looked up, and then they're all decided together.
 type Lookup = known | unknown_volume | unknown_library
-
-// `label` is the request as it will be printed.
-data Line { label: Text, lookup: Lookup }
 
 // A line that the register doesn't know asks for the first stock, which nobody holds.
 const nothing = Request { volume: 0, library: 0 }
 
-pub type Batch {
-  pub readonly stored: Register,
-  pub readonly asks: ProofOnly<List<Ask>> = proof_only([]),
-  lines: List<Line> = [],
+type Batch {
+  stored: Register,
+  asks: ProofOnly<List<Ask>> = proof_only([]),
+  lookups: List<Lookup> = [],    // One for each line.
   requests: List<Request> = [],  // One for each line.
   stocks: Stocks,
 
@@ -46,11 +32,8 @@ pub type Batch {
   claim every name, library in @known_libraries {
     @stored.find_library(name) returns found and found == library
   }
-  claim @lines.size == @asks.size, @requests.size == @asks.size
-  claim every i, ask in @asks {
-    @lines[i].label == label_of(ask)
-      and is_lookup(@lines[i].lookup, @requests[i], ask, @stored, @stocks)
-  }
+  claim @lookups.size == @asks.size, @requests.size == @asks.size
+  claim every i, ask in @asks { is_lookup(@lookups[i], @requests[i], ask, @stored, @stocks) }
 
 // Requests for the same title and volume have to share one stock, or each would get its spares.
 type Stocks {
@@ -88,7 +71,7 @@ spec fn is_lookup(
 
 // ## The rules, by the names on the lines
 
-// These three lookups are only for claims. A damaged register gives none here, but `add_line` fails
+// These three lookups are only for claims. A damaged register gives none here, but `decide` fails
 // on it, so no line is decided from one of those answers.
 fn title_of(stored: Register, name: Str) -> Size? {
   stored.titles.find(name) catch _ { none }
@@ -105,8 +88,6 @@ fn stock_at(stored: Register, title: Size, number: VolumeNumber) -> Stock? {
 spec fn stock_of(stored: Register, title: Text, number: VolumeNumber) -> Stock? {
   stock_at(stored, try title_of(stored, title), number)
 }
-
-spec fn label_of(ask: Ask) -> [u8] { "{ask.title}\t{ask.number}\t{ask.library}".bytes }
 
 // Whether one of the first `count` lines was allowed to withdraw this copy.
 spec fn is_given_up(
@@ -133,7 +114,7 @@ spec fn fair_outcome(stored: Register, asks: [Ask], outcomes: [Outcome], at: Int
   library = library_of(stored, ask.library) else return some(:unknown_library)
   if not stock.owners.has(library) { return some(:not_held) }
   if is_given_up(stored, asks, outcomes, at, ask.title, ask.number, library) {
-    return some(:already_withdrawn)
+    return some(:approved_earlier)
   }
 
   left = stock.owners.count(
@@ -142,38 +123,51 @@ spec fn fair_outcome(stored: Register, asks: [Ask], outcomes: [Outcome], at: Int
   some(if left - 1 >= stock.minimum { :approved } else { :needed(stock.minimum) })
 }
 
-// ## Reading and deciding
-
-pub fn Batch.new(stored: Register) -> Batch {
-  claim identical(result.stored, stored), result.asks.is_empty()
-
-  Batch { stored, stocks: Stocks {} }
+// Whether each line has its own outcome, from what the register has for its volume and from the
+// lines before it.
+pub spec fn are_fair(stored: Register, asks: [Ask], outcomes: [Outcome]) -> Bool {
+  outcomes.size == asks.size
+    and every at, outcome in outcomes { fair_outcome(stored, asks, outcomes, at) == outcome }
 }
 
-pub fn Batch.add_line(edit self, line: [u8]) {
-  claim identical(@stored, old @stored)
+// Whether, once all the approved lines are carried out, every volume in the register still has its
+// minimum, or else has lost nothing.
+pub spec fn are_safe(stored: Register, asks: [Ask], outcomes: [Outcome]) -> Bool {
+  every title: Text, number: VolumeNumber {
+    if stock_of(stored, title, number) is some(stock) {
+      stock.owners.count(
+        owner => not is_given_up(stored, asks, outcomes, outcomes.size, title, number, owner)
+      ) >= min(stock.minimum, stock.owners.size)
+    }
+  }
+}
+
+// ## Deciding
+
+// Returns an outcome for each line.
+pub fn decide(stored: Register, asks: [Ask]) -> List<Outcome> {
   claim if succeeds {
-    parse(line) returns (title, number, library)
-      and @asks == old @asks + [Ask { title, number, library }]
+    are_fair(stored, asks, result) and are_safe(stored, asks, result)
   }
 
-  (title, number, library) = parse(line)
-  (lookup, request) = @look_up(title, number, library)
-  @lines.push(Line { label: "{title}\t{number}\t{library}", lookup })
-  @requests.push(request)
-  @asks = proof_only(@asks + [Ask { title, number, library }])
+  var batch = Batch { stored, stocks: Stocks {} }
+  for at, ask in asks {
+    invariant identical(batch.stored, stored), batch.asks == asks[..at]
+
+    batch.add(ask)
+  }
+
+  batch.outcomes()
 }
 
-fn parse(line: [u8]) -> (Str, VolumeNumber, Str) {
-  (title_field, volume_field, library_field) = fields.split(line, "title, volume and library")
-  title = fields.name(title_field, "title")
-  number = fields.number(volume_field, "volume")
-  library = fields.name(library_field, "library's name")
-  if library.has(',') {
-    fail fields.BadLine { reason: "a request is for one library" }
-  }
+fn Batch.add(edit self, ask: Ask) {
+  claim identical(@stored, old @stored)
+  claim if succeeds { @asks == old @asks + [ask] }
 
-  (title, number, library)
+  (lookup, request) = @look_up(ask.title, ask.number, ask.library)
+  @lookups.push(lookup)
+  @requests.push(request)
+  @asks = proof_only(@asks + [ask])
 }
 
 fn Batch.look_up(
@@ -219,26 +213,11 @@ fn Stocks.position_of(edit self, stored: Register, title: Size, number: VolumeNu
   @list.size - 1
 }
 
-// Returns an outcome for each line.
-pub fn Batch.decide(self) -> List<Outcome> {
-  claim result.size == @asks.size
-
-  // Each line gets its own outcome, from what the register has for its volume and from the lines
-  // before it.
-  claim every at, outcome in result { fair_outcome(@stored, @asks, result, at) == outcome }
-
-  // Once all the approved lines are carried out, every volume in the register still has its
-  // minimum, or else it has lost nothing.
-  claim every title: Text, number: VolumeNumber {
-    if stock_of(@stored, title, number) is some(stock) {
-      stock.owners.count(
-        owner => not is_given_up(@stored, @asks, result, result.size, title, number, owner)
-      ) >= min(stock.minimum, stock.owners.size)
-    }
-  }
+fn Batch.outcomes(self) -> List<Outcome> {
+  claim are_fair(@stored, @asks, result), are_safe(@stored, @asks, result)
 
   decisions = withdrawals.decide(@stocks.list, @requests)
-  outcomes = List.filled_by(@lines.size, at => @outcome_of(at, decisions[at]))
+  outcomes = List.filled_by(@lookups.size, at => @outcome_of(at, decisions[at]))
   prove every at, outcome in outcomes { fair_outcome(@stored, @asks, outcomes, at) == outcome } by {
     outcome_is_fair(self, decisions, outcomes, at)
   }
@@ -257,64 +236,12 @@ pub fn Batch.decide(self) -> List<Outcome> {
 }
 
 fn Batch.outcome_of(self, at: Size, decision: Decision) -> Outcome {
-  match (@lines[at].lookup, decision.verdict) {
+  match (@lookups[at], decision.verdict) {
     (:unknown_volume, _) => :unknown_volume
     (:unknown_library, _) => :unknown_library
     (:known, :approved) => :approved
     (:known, :not_held) => :not_held
-    (:known, :already_withdrawn) => :already_withdrawn
+    (:known, :already_withdrawn) => :approved_earlier
     (:known, :needed) => :needed(@stocks.list[decision.request.volume].minimum)
-  }
-}
-
-// ## Printing
-
-// Prints each request with its outcome, and returns whether they were all approved.
-pub fn Batch.report(self) -> Bool {
-  spec due = @decide()
-  claim if succeeds {
-    io.printed() == range_list(0, @asks.size).flat_map(at => label_of(@asks[at]) + ending(due[at]))
-  }
-
-  claim if succeeds {
-    result == every outcome in due { outcome is :approved }
-  }
-
-  outcomes = @decide()
-  print_answers(@lines, outcomes)
-  outcomes.all(outcome => outcome is :approved)
-}
-
-fn print_answers(lines: [Line], outcomes: [Outcome]) {
-  require lines.size == outcomes.size
-  claim if succeeds {
-    io.printed()
-      == range_list(0, lines.size).flat_map(at => lines[at].label.bytes + ending(outcomes[at]))
-  }
-
-  io.with_stdout(print => for at in 0..lines.size { print(answer(lines[at].label, outcomes[at])) })
-}
-
-spec fn ending(outcome: Outcome) -> [u8] {
-  match outcome {
-    :approved => "\tapproved\n".bytes
-    else => "\trefused\t".bytes + reason(outcome).bytes + "\n".bytes
-  }
-}
-
-fn answer(label: Str, outcome: Outcome) -> Text {
-  claim result.bytes == label.bytes + ending(outcome)
-
-  if outcome is :approved { "{label}\tapproved\n" } else { "{label}\trefused\t{reason(outcome)}\n" }
-}
-
-fn reason(outcome: Outcome) -> Text {
-  match outcome {
-    :approved => ""
-    :not_held => "the library doesn't hold it"
-    :already_withdrawn => "it was approved on an earlier line"
-    :needed(minimum) => "it's needed for the minimum of {minimum}"
-    :unknown_volume => "the register has no such volume"
-    :unknown_library => "the register has no such library"
   }
 }

@@ -3,7 +3,7 @@
 import cli
 import io
 import system
-import ./batch { Batch }
+import ./batch
 import ./build
 import ./columns { Damaged }
 import ./fields { BadLine }
@@ -12,6 +12,7 @@ import ./owners { Library }
 import ./promises { Promises }
 import ./register { NotARegister, Register }
 import ./reports
+import ./requests { Ask, Outcome }
 import ./vetting { Vetting }
 
 // The only way that a file changes is by one save of all that a finished build returned. So a
@@ -70,13 +71,17 @@ data Problem { message: Text }
 // A build found names that have to be corrected, and has reported each of them.
 data WrongNames {}
 
-// Passes each line that isn't blank to `handle`. With no file, it reads standard input.
-fn each_line<E>(file: cli.File?, handle: fn([u8]) fails BadLine | E) {
+// Reads a file of requests, or standard input if there's no file. Nothing is decided unless every
+// line can be read, since a skipped one would lose its priority.
+fn read_requests(file: cli.File?) -> List<Ask> {
+  var asks = List<Ask>()
   each_line_of(
     io.reader_or_stdin(file?.path()),
     file?.text() else "standard input",
-    (line, _) => handle(line),
+    (line, _) => asks.push(requests.parse(line)),
   )
+
+  asks
 }
 
 // Reads one of a build's inputs. It has to have a line, since a failed export leaves none. With
@@ -91,7 +96,8 @@ fn each_build_line(take input: io.Reader, name: Str, handle: fn([u8], fn(Str)) f
   if is_empty { fail Problem { message: "{name}: this input is empty" } }
 }
 
-fn each_line_of<E>(take input: io.Reader, name: Str, handle: fn([u8], Int) fails BadLine | E) {
+// Passes each line that isn't blank to `handle`, with its number.
+fn each_line_of(take input: io.Reader, name: Str, handle: fn([u8], Int) fails BadLine) {
   var line_number = 0
   input.each_line(line => {
     line_number += 1
@@ -213,10 +219,10 @@ fn build_register(inputs: [cli.FileOrDash], options: BuildOptions) {
   io.save(options.out.path(), built)
 }
 
-// Opens a register, and returns the exit code that `answer` gives for it.
-fn consult(file: cli.File, answer: fn(Register) -> u8 fails Damaged | Problem | io.Error) -> u8 {
+// Opens a register, and returns the exit code that `ask` gives for it.
+fn consult(file: cli.File, ask: fn(Register) -> u8 fails Damaged | Problem | io.Error) -> u8 {
   bytes = io.read(file.path())
-  answer(register.open(bytes)) catch e {
+  ask(register.open(bytes)) catch e {
     match e {
       NotARegister(_) => fail Problem { message: "{file.text()}: this isn't a register" }
       Damaged(_) => fail Problem { message: "{file.text()}: the register is damaged" }
@@ -249,17 +255,28 @@ fn list_gaps(stored: Register, options: GapOptions) -> u8 {
   0
 }
 
-// Nothing is decided unless every line can be read, since a skipped one would lose its priority.
-fn check(stored: Register, requests: cli.File?) -> u8 {
-  claim Batch.report.calls.size <= 1
-  claim before Batch.report(_) { each_line returned _ }
-  claim if succeeds {
-    last Batch.report returned are_all_approved and (result == 0) == are_all_approved
+fn check(stored: Register, file: cli.File?) -> u8 {
+  claim answer.calls.size <= 1
+  claim before answer(asks, outcomes) {
+    last read_requests(_) returned lines
+      and asks == lines
+      and batch.are_fair(stored, asks, outcomes)
+      and batch.are_safe(stored, asks, outcomes)
   }
 
-  var proposed = Batch.new(stored)
-  each_line(requests, line => proposed.add_line(line))
-  if proposed.report() { 0 } else { 1 }
+  claim if succeeds { last answer returned exit_code and result == exit_code }
+
+  asks = read_requests(file)
+  answer(asks, batch.decide(stored, asks))
+}
+
+// Prints each request with its outcome, and returns the exit code.
+fn answer(asks: [Ask], outcomes: [Outcome]) -> u8 {
+  claim if succeeds {
+    last requests.report returned is_none_refused and (result == 0) == is_none_refused
+  }
+
+  if requests.report(asks, outcomes) { 0 } else { 1 }
 }
 
 fn run(command: Command) -> u8 {
@@ -272,7 +289,7 @@ fn run(command: Command) -> u8 {
     }
     :who(file, title, volume) => consult(file, stored => who(stored, title, volume))
     :gaps(file, options) => consult(file, stored => list_gaps(stored, options))
-    :check(file, requests) => consult(file, stored => check(stored, requests.file()))
+    :check(file, asked) => consult(file, stored => check(stored, asked.file()))
     :stats(file) => consult(file, stored => {
       io.with_stdout(print => print(reports.stats(stored)))
       0

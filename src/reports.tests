@@ -1,6 +1,7 @@
 import crc
-import ./batch { Batch }
+import ./batch
 import ./columns
+import ./requests { Ask }
 import ./samples { register_of, with_records }
 
 fn ask_everything(file: [u8]) {
@@ -11,9 +12,7 @@ fn ask_everything(file: [u8]) {
     _ = list_gaps(stored, 0, stored.titles.size(), library, _ => {}) catch _ {}
   }
 
-  var proposed = Batch.new(stored)
-  proposed.add_line("Cell\t3\tB")
-  _ = proposed.decide()
+  _ = batch.decide(stored, [Ask { title: "Cell", number: 3, library: "B" }])
   if stored.volumes.find(0, 3) is some(entry) { _ = holders(stored, 0, entry) }
 }
 

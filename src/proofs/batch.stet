@@ -8,11 +8,11 @@ spec fn is_decided(batch: Batch, decisions: [Decision], outcomes: [Outcome]) -> 
       decision.request == batch.requests[at]
         and batch.stocks.list.get(decision.request.volume) is some(stock)
         and decision.verdict == withdrawals.fair_verdict(stock, decision.request, decisions[..at])
-        and match (batch.lines[at].lookup, outcomes[at]) {
+        and match (batch.lookups[at], outcomes[at]) {
           (:unknown_volume, :unknown_volume) | (:unknown_library, :unknown_library) => true
           (:known, :approved) => decision.verdict is :approved
           (:known, :not_held) => decision.verdict is :not_held
-          (:known, :already_withdrawn) => decision.verdict is :already_withdrawn
+          (:known, :approved_earlier) => decision.verdict is :already_withdrawn
           (:known, :needed(minimum)) => decision.verdict is :needed and minimum == stock.minimum
           else => false
         }
@@ -47,7 +47,7 @@ proof fn outcome_is_fair(batch: Batch, decisions: [Decision], outcomes: [Outcome
   claim fair_outcome(batch.stored, batch.asks, outcomes, at) == outcomes[at]
 
   (ask, volume) = (batch.asks[at], batch.requests[at].volume)
-  if batch.lines[at].lookup is :known and title_of(batch.stored, ask.title) is some(index) {
+  if batch.lookups[at] is :known and title_of(batch.stored, ask.title) is some(index) {
     same_withdrawals(batch, decisions, outcomes, at, ask.title, ask.number, index, volume)
   }
 }
