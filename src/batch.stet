@@ -4,14 +4,18 @@ part proofs/batch
 
 import ./fields { VolumeNumber }
 import ./owners { Library, is_rising }
+import ./records { Span }
 import ./register { Register }
 import ./requests { Ask, Outcome }
 import ./withdrawals { Decision, Request, Stock }
 
 // Each request is looked up, and then they're all decided together.
-type Lookup = known | unknown_volume | unknown_library
+type Lookup = known | recorded | unknown_volume | unknown_library
 
-// A line that the register doesn't know asks for the first stock, which nobody holds.
+// What the register has for a title's name. It may have records, and yet not be in the holdings.
+data Title { index: Size?, recorded: Span }
+
+// A line that's refused as it's looked up asks for the first stock, which nobody holds.
 const nothing = Request { volume: 0, library: 0 }
 
 type Batch {
@@ -22,12 +26,12 @@ type Batch {
   stocks: Stocks,
 
   // The names that have been looked up, since a hash table is quicker than the register's search.
-  known_titles: Map<Text, Size?> = Map(),
+  known_titles: Map<Text, Title> = Map(),
   known_libraries: Map<Text, Library?> = Map(),
 }
   claim @stocks.are_from(@stored)
   claim every name, title in @known_titles {
-    @stored.titles.find(name) returns found and found == title
+    find_title(@stored, name) returns found and found == title
   }
   claim every name, library in @known_libraries {
     @stored.find_library(name) returns found and found == library
@@ -58,7 +62,8 @@ spec fn is_lookup(
   stored: Register,
   stocks: Stocks,
 ) -> Bool {
-  match lookup {
+  (lookup is :recorded) == is_recorded(stored, ask) and match lookup {
+    :recorded => request == nothing
     :unknown_volume => request == nothing and stock_of(stored, ask.title, ask.number) is none
     :unknown_library => request == nothing
       and stock_of(stored, ask.title, ask.number) is not none
@@ -71,7 +76,7 @@ spec fn is_lookup(
 
 // ## The rules, by the names on the lines
 
-// These three lookups are only for claims. A damaged register gives none here, but `decide` fails
+// These lookups are only for claims. A damaged register gives none here, but `decide` fails
 // on it, so no line is decided from one of those answers.
 fn title_of(stored: Register, name: Str) -> Size? {
   stored.titles.find(name) catch _ { none }
@@ -82,7 +87,11 @@ fn library_of(stored: Register, name: Str) -> Library? {
 }
 
 fn stock_at(stored: Register, title: Size, number: VolumeNumber) -> Stock? {
-  stored.stock(title, number) catch _ { none }
+  stored.stock(title, stored.records_of(title), number) catch _ { none }
+}
+
+fn is_recorded(stored: Register, ask: Ask) -> Bool {
+  stored.records.has(stored.records.span(ask.title), ask.number, ask.library) catch _ { false }
 }
 
 spec fn stock_of(stored: Register, title: Text, number: VolumeNumber) -> Stock? {
@@ -110,6 +119,7 @@ spec fn is_given_up(
 // The outcome that's due to the line at this position, given the lines before it.
 spec fn fair_outcome(stored: Register, asks: [Ask], outcomes: [Outcome], at: Int) -> Outcome? {
   ask = try asks.get(at)
+  if is_recorded(stored, ask) { return some(:recorded) }
   stock = stock_of(stored, ask.title, ask.number) else return some(:unknown_volume)
   library = library_of(stored, ask.library) else return some(:unknown_library)
   if not stock.owners.has(library) { return some(:not_held) }
@@ -164,41 +174,39 @@ fn Batch.add(edit self, ask: Ask) {
   claim identical(@stored, old @stored)
   claim if succeeds { @asks == old @asks + [ask] }
 
-  (lookup, request) = @look_up(ask.title, ask.number, ask.library)
+  (lookup, request) = @look_up(ask)
   @lookups.push(lookup)
   @requests.push(request)
   @asks = proof_only(@asks + [ask])
 }
 
-fn Batch.look_up(
-  edit self,
-  title_name: Str,
-  number: VolumeNumber,
-  library_name: Str,
-) -> (Lookup, Request) {
+fn Batch.look_up(edit self, ask: Ask) -> (Lookup, Request) {
   claim identical(@stored, old @stored), @asks == old @asks
-  claim if succeeds {
-    is_lookup(
-      result.0,
-      result.1,
-      Ask { title: title_name, number, library: library_name },
-      @stored,
-      @stocks,
-    )
-  }
+  claim if succeeds { is_lookup(result.0, result.1, ask, @stored, @stocks) }
 
-  title = @known_titles.get_or_insert_by(title_name, () => @stored.titles.find(title_name))
+  title = @known_titles.get_or_insert_by(ask.title, () => find_title(@stored, ask.title))
+  if @stored.records.has(title.recorded, ask.number, ask.library) { return (:recorded, nothing) }
+
+  index = title.index else return (:unknown_volume, nothing)
+  volume = @stocks.position_of(@stored, index, title.recorded, ask.number)
     else return (:unknown_volume, nothing)
-  volume = @stocks.position_of(@stored, title, number) else return (:unknown_volume, nothing)
-  library = @known_libraries.get_or_insert_by(
-    library_name,
-    () => @stored.find_library(library_name),
-  ) else return (:unknown_library, nothing)
+  library = @known_libraries.get_or_insert_by(ask.library, () => @stored.find_library(ask.library))
+    else return (:unknown_library, nothing)
   (:known, Request { volume, library })
 }
 
-fn Stocks.position_of(edit self, stored: Register, title: Size, number: VolumeNumber) -> Size? {
-  proved require @are_from(stored)
+fn find_title(stored: Register, name: Str) -> Title {
+  Title { index: stored.titles.find(name), recorded: stored.records.span(name) }
+}
+
+fn Stocks.position_of(
+  edit self,
+  stored: Register,
+  title: Size,
+  recorded: Span,
+  number: VolumeNumber,
+) -> Size? {
+  proved require @are_from(stored), stored.records_of(title) returns span and span == recorded
   claim @are_from(stored)
   claim every key, position in old @positions { @positions.get(key) == position }
   claim if succeeds {
@@ -208,7 +216,7 @@ fn Stocks.position_of(edit self, stored: Register, title: Size, number: VolumeNu
 
   if @positions.get((title, number)) is some(position) { return position }
 
-  @list.push(try stored.stock(title, number))
+  @list.push(try stored.stock(title, recorded, number))
   @positions[(title, number)] = @list.size - 1
   @list.size - 1
 }
@@ -237,6 +245,7 @@ fn Batch.outcomes(self) -> List<Outcome> {
 
 fn Batch.outcome_of(self, at: Size, decision: Decision) -> Outcome {
   match (@lookups[at], decision.verdict) {
+    (:recorded, _) => :recorded
     (:unknown_volume, _) => :unknown_volume
     (:unknown_library, _) => :unknown_library
     (:known, :approved) => :approved

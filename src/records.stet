@@ -112,3 +112,7 @@ pub fn RecordTable.withdrawers(self, title: Span, number: VolumeNumber) -> List<
 
   found
 }
+
+pub fn RecordTable.has(self, title: Span, number: VolumeNumber, library: [u8]) -> Bool {
+  @withdrawers(title, number).has(library)
+}

@@ -264,8 +264,18 @@ pub fn Register.holders(self, title: Span, entry: Entry) -> List<Library> {
   holders
 }
 
-// Returns a volume's owners and its minimum, or none if the title has no such volume.
-pub fn Register.stock(self, title: Size, number: VolumeNumber) -> Stock? {
+// Returns a volume's holders and its minimum, or none if the title has no such volume.
+pub fn Register.stock(self, title: Size, recorded: Span, number: VolumeNumber) -> Stock? {
+  claim never panics
+  claim terminates
+  claim if succeeds and result is some(stock) { is_rising(stock.owners) }
+
+  entry = try @volumes.find(title, number)
+  Stock { owners: @holders(recorded, entry), minimum: entry.minimum }
+}
+
+// Returns a volume as the holdings listed it, whatever has been recorded.
+pub fn Register.listed(self, title: Size, number: VolumeNumber) -> Stock? {
   claim never panics
   claim terminates
   claim if succeeds and result is some(stock) { is_rising(stock.owners) }
@@ -285,8 +295,9 @@ pub proof fn every_volume_reads_back(
 ) {
   require stored.holds(holdings, promises)
   claim holdings.has_volume(title, number)
-    == (stored.titles.find(title) is some(index) and stored.stock(index, number) is not none)
-  claim if stored.titles.find(title) is some(index) and stored.stock(index, number) is some(stock) {
+    == (stored.titles.find(title) is some(index) and stored.listed(index, number) is not none)
+  claim if stored.titles.find(title) is some(index)
+      and stored.listed(index, number) is some(stock) {
     holdings.titles[index].name == title
       and promises.is_minimum(index, number, stock.minimum)
       and every owner in stock.owners { owner < holdings.libraries.size }

@@ -8,6 +8,7 @@ pub data Ask { title: Text, number: VolumeNumber, library: Text }
 
 pub type Outcome =
   | approved
+  | recorded
   | not_held
   | approved_earlier
   | needed(minimum: Size)
@@ -61,6 +62,7 @@ fn answer(ask: Ask, outcome: Outcome) -> Text {
 fn reason(outcome: Outcome) -> Text {
   match outcome {
     :approved => ""
+    :recorded => "it's already withdrawn"
     :not_held => "the library doesn't hold it"
     :approved_earlier => "it was approved on an earlier line"
     :needed(minimum) => "it's needed for the minimum of {minimum}"

@@ -9,6 +9,7 @@ spec fn is_decided(batch: Batch, decisions: [Decision], outcomes: [Outcome]) -> 
         and batch.stocks.list.get(decision.request.volume) is some(stock)
         and decision.verdict == withdrawals.fair_verdict(stock, decision.request, decisions[..at])
         and match (batch.lookups[at], outcomes[at]) {
+          (:recorded, :recorded) => true
           (:unknown_volume, :unknown_volume) | (:unknown_library, :unknown_library) => true
           (:known, :approved) => decision.verdict is :approved
           (:known, :not_held) => decision.verdict is :not_held
