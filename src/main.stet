@@ -5,6 +5,7 @@ import io
 import system
 import ./batch
 import ./build
+import ./changes { Change }
 import ./columns { Damaged }
 import ./fields { BadLine }
 import ./holdings
@@ -15,10 +16,10 @@ import ./reports
 import ./requests { Ask, Outcome }
 import ./vetting { Vetting }
 
-// The only way that a file changes is by one save of all that a finished build returned. So a
-// build that fails earlier leaves the old register alone, and so does every other command.
+// A file only changes by one save of all that a finished build returned, or by an update of its
+// records. So a build that fails earlier leaves the old register alone.
 claim before io.save(_, bytes) { last build.build returned file and bytes == file }
-claim never uses files except [files.read, io.save]
+claim never uses files except [files.read, io.save, io.update]
 
 // If there's a file where a save goes, and it hasn't changed since the build read it, then it's
 // empty or has a register's signature.
@@ -43,6 +44,8 @@ type Command =
   | gaps(register: cli.File, GapOptions)  // list the volumes that are missing from each run
   // decide lines of TITLE, VOLUME and LIBRARY
   | check(register: cli.File, requests: cli.FileOrDash)
+  // decide those lines, and record the approved ones
+  | withdraw(register: cli.File, requests: cli.FileOrDash)
   | dump(register: cli.File)   // print all the holdings
   | stats(register: cli.File)  // count what a register has
 
@@ -221,8 +224,16 @@ fn build_register(inputs: [cli.FileOrDash], options: BuildOptions) {
 
 // Opens a register, and returns the exit code that `ask` gives for it.
 fn consult(file: cli.File, ask: fn(Register) -> u8 fails Damaged | Problem | io.Error) -> u8 {
-  bytes = io.read(file.path())
-  ask(register.open(bytes)) catch e {
+  with_opened(file, io.read(file.path()), ask)
+}
+
+// Opens the bytes that were read from a file, and names that file if they aren't a sound register.
+fn with_opened<T>(
+  file: cli.File,
+  bytes: [u8],
+  use: fn(Register) -> T fails Damaged | Problem | io.Error,
+) -> T {
+  use(register.open(bytes)) catch e {
     match e {
       NotARegister(_) => fail Problem { message: "{file.text()}: this isn't a register" }
       Damaged(_) => fail Problem { message: "{file.text()}: the register is damaged" }
@@ -270,6 +281,27 @@ fn check(stored: Register, file: cli.File?) -> u8 {
   answer(asks, batch.decide(stored, asks))
 }
 
+// Other runs wait from before the register is read until it's saved. So the requests are read
+// first, in case they're slow to come, and nothing is printed until afterward.
+fn change_records(
+  file: cli.File,
+  asked: cli.File?,
+  change: fn(Register, [Ask]) -> Change fails Damaged,
+) -> u8 {
+  asks = read_requests(asked)
+  var outcomes = List<Outcome>()
+  io.update(file.path(), contents => {
+    bytes = contents else fail io.error(file.path(), :missing)
+    changed = with_opened(file, bytes, stored => change(stored, asks))
+    outcomes = take changed.outcomes
+    take changed.file
+  })
+
+  answer(asks, outcomes) catch e {
+    fail Problem { message: "the register was saved, but the answers were lost: {e.unquoted()}" }
+  }
+}
+
 // Prints each request with its outcome, and returns the exit code.
 fn answer(asks: [Ask], outcomes: [Outcome]) -> u8 {
   claim if succeeds {
@@ -290,6 +322,7 @@ fn run(command: Command) -> u8 {
     :who(file, title, volume) => consult(file, stored => who(stored, title, volume))
     :gaps(file, options) => consult(file, stored => list_gaps(stored, options))
     :check(file, asked) => consult(file, stored => check(stored, asked.file()))
+    :withdraw(file, asked) => change_records(file, asked.file(), changes.withdraw)
     :stats(file) => consult(file, stored => {
       io.with_stdout(print => print(reports.stats(stored)))
       0

@@ -522,7 +522,9 @@ test "no command answers from a register that has one bit wrong" with scenarios 
     var file = read_file_bytes("reg") else panic("no register")
     file[file.size / 2] ^= 1
     write_file("reg", file)
-    for command in ["who reg Cell 1", "gaps reg", "check reg -", "dump reg", "stats reg"] {
+    for command in [
+      "who reg Cell 1", "gaps reg", "check reg -", "withdraw reg -", "dump reg", "stats reg",
+    ] {
       expect run_command(command, input: "Cell\t1\tYale\n")
         == refused("reg: the register is damaged")
     }
@@ -561,6 +563,15 @@ const saved_empty = """
   000000000800000000000000000008000000000000000000080000000000000000000800000000000000000008000000
   000000000000080000000000000000c34ccb3c
   """
+
+test "a register that an earlier version saved accepts withdrawals" with scenarios {
+  with_register(() => {
+    write_saved(saved_register)
+    expect run_command("withdraw saved -", input: "Cell\t2\tRice\n")
+      == CommandResult { stdout: "Cell\t2\tRice\tapproved\n" }
+    expect run_command("dump saved").stdout == sample_holdings.replace("Rice,", "")
+  })
+}
 
 test "an empty register still answers" with scenarios {
   with_register(() => {

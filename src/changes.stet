@@ -1,0 +1,24 @@
+// How a register's records change. Each function returns the whole of the file that's to be saved.
+
+import ./batch
+import ./records { Record }
+import ./register { Register }
+import ./requests { Ask, Outcome }
+
+// The new file, and the outcome of each line, which may be printed once that file is saved.
+pub data Change { file: List<u8>, outcomes: List<Outcome> }
+
+fn record_for(ask: Ask) -> Record {
+  Record { title: ask.title.bytes, number: ask.number, library: ask.library.bytes }
+}
+
+pub fn withdraw(stored: Register, asks: [Ask]) -> Change {
+  outcomes = batch.decide(stored, asks)
+  var recorded = stored.records.list()
+  for at, ask in asks {
+    if outcomes[at] is :approved { recorded.push(record_for(ask)) }
+  }
+
+  recorded.sort()
+  Change { file: stored.with_records(recorded), outcomes }
+}

@@ -1,0 +1,126 @@
+// Runs the commands that record withdrawals, and those that have to heed them.
+import file_details
+import server/scenarios {
+  CommandResult, check_all_or_nothing, check_concurrent, read_file_bytes, run_command,
+  start_command, wait, write_file,
+}
+import ./main
+
+const held = "Cell\t1\tBrown,Duke,Yale\nCell\t2\tBrown,Duke,MIT,Yale\nCell\t10\tBrown,Duke,Yale\n"
+const options = "--minimum 2 --promises p -o r"
+
+// Runs a test's commands on a machine where `r` is a register with no records.
+fn with_register(scene: fn()) {
+  files = [("held", held.bytes), ("p", "Cell\t2\t3\n".bytes)]
+  scenarios.run(main.main, autostart: false, files: files, () => {
+    expect run_command("build held {options}") == CommandResult {}
+    scene()
+  })
+}
+
+// The same, once Yale has withdrawn volume 1, MIT volume 2 and Duke volume 10.
+fn with_records(scene: fn()) {
+  verdicts = """
+    Cell\t10\tDuke\tapproved
+    Cell\t2\tMIT\tapproved
+    Cell\t2\tYale\trefused\tit's needed for the minimum of 3
+    Cell\t1\tYale\tapproved
+    Cell\t1\tYale\trefused\tit was approved on an earlier line
+
+    """
+
+  with_register(() => {
+    asked = "Cell\t10\tDuke\nCell\t2\tMIT\nCell\t2\tYale\nCell\t1\tYale\nCell\t1\tYale\n"
+    expect run_command("withdraw r -", input: asked)
+      == CommandResult { exit_code: 1, stdout: verdicts }
+    scene()
+  })
+}
+
+// Expects a command to exit with 2 and these messages, and to leave the register as it was.
+fn expect_refusal(command: Str, messages: [Str], input: Str = "") {
+  before = read_file_bytes("r")
+  stderr = messages.map(message => "lastcopies: {message}\n").join("")
+  expect run_command(command, input: input) == CommandResult { exit_code: 2, stderr }
+  expect read_file_bytes("r") == before
+}
+
+test "a later run can't have a spare copy that was given away" with scenarios {
+  asked = "Cell\t1\tDuke\nCell\t2\tMIT\nCell\t1\tMIT\nCell\t2\tBrown\n"
+  verdicts = """
+    Cell\t1\tDuke\trefused\tit's needed for the minimum of 2
+    Cell\t2\tMIT\trefused\tit's already withdrawn
+    Cell\t1\tMIT\trefused\tthe library doesn't hold it
+    Cell\t2\tBrown\trefused\tit's needed for the minimum of 3
+
+    """
+
+  with_records(() => {
+    before = read_file_bytes("r")
+    for command in ["check", "withdraw"] {
+      expect run_command("{command} r -", input: asked)
+        == CommandResult { exit_code: 1, stdout: verdicts }
+      expect run_command("{command} r -") == CommandResult {}
+    }
+
+    expect read_file_bytes("r") == before
+  })
+}
+
+test "a recorded copy isn't held, and its library stays known" with scenarios {
+  with_records(() => {
+    expect run_command("who r Cell 2").stdout == "3 copies, minimum 3\nBrown\nDuke\nYale\n"
+    expect run_command("dump r").stdout
+      == "Cell\t1\tBrown,Duke\nCell\t2\tBrown,Duke,Yale\nCell\t10\tBrown,Yale\n"
+    expect run_command("gaps r --library Duke") == CommandResult {}
+    expect run_command("gaps r --library MIT") == CommandResult {}
+    expect run_command("stats r").stdout.ends_with("depth limit\t8\n")
+  })
+}
+
+test "nothing is approved if a line can't be read, or the register can't be changed"
+    with scenarios {
+  line = "Cell\t1\tYale\n"
+  with_register(() => {
+    expect_refusal(
+      "withdraw r -",
+      ["standard input:2: a request is for one library"],
+      "{line}Cell\t2\tDuke,Yale\n",
+    )
+    expect_refusal("withdraw gone -", ["gone: no such file or folder"], line)
+    expect read_file_bytes("gone") is none
+    expect_refusal("withdraw held -", ["held: this isn't a register"], line)
+    file_details.chmod("r", 0o400)
+    expect_refusal("withdraw r -", ["r: access is denied"], line)
+    file_details.chmod("r", 0o600)
+    write_file("r", "LASTCOP\u{2}and then something else")
+    expect_refusal("withdraw r -", ["r: the register is damaged"], line)
+  })
+}
+
+test "a run that's waiting for its requests holds nobody up" with scenarios {
+  with_register(() => {
+    slow = start_command("withdraw r -")
+    slow.type_text("Cell\t1\tYale\n")
+    wait(1s)
+    expect run_command("withdraw r -", input: "Cell\t1\tDuke\n").exit_code == 0
+    slow.close_input()
+    expect slow.wait_for_exit(1m) == 1
+    expect run_command("who r Cell 1").stdout == "2 copies, minimum 2\nBrown\nYale\n"
+  })
+}
+
+test "whatever fails, all of a run's approvals are recorded or none is" with scenarios {
+  with_register(() => {
+    check_all_or_nothing("withdraw r -", input: "Cell\t1\tYale\nCell\t2\tMIT\n", reads: ["dump r"])
+  })
+}
+
+test "two runs at once can't both have the one spare copy" with scenarios {
+  with_register(() => {
+    file_details.make_symlink("r", "link")
+    write_file("one", "Cell\t1\tYale\nCell\t2\tMIT\n")
+    write_file("two", "Cell\t1\tDuke\nCell\t10\tDuke\n")
+    check_concurrent("withdraw r one", "withdraw {each("r", "link")} two")
+  })
+}
