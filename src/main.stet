@@ -46,8 +46,9 @@ type Command =
   | check(register: cli.File, requests: cli.FileOrDash)
   // decide those lines, and record the approved ones
   | withdraw(register: cli.File, requests: cli.FileOrDash)
-  | dump(register: cli.File)   // print all the holdings
-  | stats(register: cli.File)  // count what a register has
+  | withdrawals(register: cli.File, RecordOptions)  // list the recorded withdrawals
+  | dump(register: cli.File)                        // print all the holdings
+  | stats(register: cli.File)                       // count what a register has
 
 data BuildOptions {
   out: cli.File,        // where to save the register
@@ -62,11 +63,17 @@ data GapOptions {
   library: Text?,  // look at this library's runs, and not the consortium's
 }
 
+data RecordOptions {
+  pending: Bool,   // list just those whose copy is still in the holdings
+  library: Text?,  // list just this library's
+}
+
 type Inputs = List<cli.FileOrDash> where it.size > 0
 
 Options is cli.Cli { command as "COMMAND" }
 BuildOptions is cli.Cli { out as "-o --out" }
 GapOptions is cli.Cli
+RecordOptions is cli.Cli
 
 // Why a command couldn't be carried out.
 data Problem { message: Text }
@@ -266,6 +273,26 @@ fn list_gaps(stored: Register, options: GapOptions) -> u8 {
   0
 }
 
+fn list_records(stored: Register, options: RecordOptions) -> u8 {
+  var recorded = stored.records.list()
+  if options.library is some(name) {
+    recorded.retain(record => record.library == name.trim().bytes)
+    if recorded.is_empty() and stored.find_library(name.trim()) is none {
+      return report_unknown("library", name)
+    }
+  }
+
+  io.with_stdout(
+    print => for record in recorded {
+      if not options.pending or stored.is_pending(record) {
+        print(concat([record.request(), "\n"]))
+      }
+    }
+  )
+
+  0
+}
+
 fn check(stored: Register, file: cli.File?) -> u8 {
   claim answer.calls.size <= 1
   claim before answer(asks, outcomes) {
@@ -323,6 +350,7 @@ fn run(command: Command) -> u8 {
     :gaps(file, options) => consult(file, stored => list_gaps(stored, options))
     :check(file, asked) => consult(file, stored => check(stored, asked.file()))
     :withdraw(file, asked) => change_records(file, asked.file(), changes.withdraw)
+    :withdrawals(file, options) => consult(file, stored => list_records(stored, options))
     :stats(file) => consult(file, stored => {
       io.with_stdout(print => print(reports.stats(stored)))
       0

@@ -523,7 +523,8 @@ test "no command answers from a register that has one bit wrong" with scenarios 
     file[file.size / 2] ^= 1
     write_file("reg", file)
     for command in [
-      "who reg Cell 1", "gaps reg", "check reg -", "withdraw reg -", "dump reg", "stats reg",
+      "who reg Cell 1", "gaps reg", "check reg -", "withdraw reg -", "withdrawals reg", "dump reg",
+      "stats reg",
     ] {
       expect run_command(command, input: "Cell\t1\tYale\n")
         == refused("reg: the register is damaged")
@@ -567,6 +568,7 @@ const saved_empty = """
 test "a register that an earlier version saved accepts withdrawals" with scenarios {
   with_register(() => {
     write_saved(saved_register)
+    expect run_command("withdrawals saved") == CommandResult {}
     expect run_command("withdraw saved -", input: "Cell\t2\tRice\n")
       == CommandResult { stdout: "Cell\t2\tRice\tapproved\n" }
     expect run_command("dump saved").stdout == sample_holdings.replace("Rice,", "")

@@ -78,6 +78,22 @@ test "a recorded copy isn't held, and its library stays known" with scenarios {
   })
 }
 
+const all_records = "Cell\t1\tYale\nCell\t2\tMIT\nCell\t10\tDuke\n"
+
+test "withdrawals lists the records in order, or one library's" with scenarios {
+  with_records(() => {
+    expect run_command("withdrawals r") == CommandResult { stdout: all_records }
+    expect run_command("withdrawals r --pending") == CommandResult { stdout: all_records }
+    expect run_command("withdrawals r --pending --library ' MIT '")
+      == CommandResult { stdout: "Cell\t2\tMIT\n" }
+    expect run_command("withdrawals r --library Brown") == CommandResult {}
+    expect run_command("withdrawals r --library Rice") == CommandResult {
+      exit_code: 1,
+      stderr: "lastcopies: the register has no library \"Rice\"\n",
+    }
+  })
+}
+
 test "nothing is approved if a line can't be read, or the register can't be changed"
     with scenarios {
   line = "Cell\t1\tYale\n"

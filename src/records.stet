@@ -116,3 +116,6 @@ pub fn RecordTable.withdrawers(self, title: Span, number: VolumeNumber) -> List<
 pub fn RecordTable.has(self, title: Span, number: VolumeNumber, library: [u8]) -> Bool {
   @withdrawers(title, number).has(library)
 }
+
+// The request that was approved for a record, without a line ending.
+pub fn Record.request(self) -> List<u8> { concat([@title, "\t{@number}\t", @library]) }

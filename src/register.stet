@@ -284,6 +284,14 @@ pub fn Register.listed(self, title: Size, number: VolumeNumber) -> Stock? {
   Stock { owners: @sets.owners(entry.set), minimum: entry.minimum }
 }
 
+// Whether the holdings list a record's copy. If they don't, the record is done.
+pub fn Register.is_pending(self, record: Record) -> Bool {
+  @find_library(record.library) is some(library)
+    and @titles.find(record.title) is some(title)
+    and @listed(title, record.number) is some(stock)
+    and stock.owners.has(library)
+}
+
 // Looking a volume up by name finds it just if the holdings have it. It then has exactly the owners
 // that the holdings give it, and the minimum that was promised.
 pub proof fn every_volume_reads_back(

@@ -48,3 +48,21 @@ test "a register with any bit flipped, or cut short anywhere, is refused" {
     }
   }
 }
+
+test "a record is pending just if the holdings list its copy" {
+  file = sample()
+  stored = open(file)
+  expect stored.is_pending(Record { title: "Cell", number: 3, library: "C" })
+  for (title, number, library) in [
+    ("Cell", 2, "C"),
+    ("Cell", 3, "D"),
+    ("Cell", 5, "A"),
+    ("Gut", 3, "C"),
+  ] {
+    expect not stored.is_pending(Record {
+      title: title.bytes,
+      number: u32(number),
+      library: library.bytes,
+    })
+  }
+}
