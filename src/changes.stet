@@ -12,6 +12,12 @@ fn record_for(ask: Ask) -> Record {
   Record { title: ask.title.bytes, number: ask.number, library: ask.library.bytes }
 }
 
+// Returns a new build with the records of the file that it replaces, which may be empty.
+pub fn rebuild(replaced: [u8], built: [u8]) -> List<u8> {
+  if replaced.is_empty() { return copy built }
+  register.open(built).with_records(register.open(replaced).records.list())
+}
+
 pub fn withdraw(stored: Register, asks: [Ask]) -> Change {
   outcomes = batch.decide(stored, asks)
   var recorded = stored.records.list()

@@ -16,24 +16,7 @@ import ./reports
 import ./requests { Ask, Outcome }
 import ./vetting { Vetting }
 
-// A file only changes by one save of all that a finished build returned, or by an update of its
-// records. So a build that fails earlier leaves the old register alone.
-claim before io.save(_, bytes) { last build.build returned file and bytes == file }
 claim never uses files except [files.read, io.save, io.update]
-
-// If there's a file where a save goes, and it hasn't changed since the build read it, then it's
-// empty or has a register's signature.
-claim before io.save(path, _) {
-  last io.stat(seen) returned found
-    and seen == path
-    and if found is some(stat) and stat.kind is :file {
-      every contents: List<u8> {
-        if io.holds(path.display(), contents) {
-          contents.is_empty() or contents.starts_with("LASTCOP\u{1}")
-        }
-      }
-    }
-}
 
 // Keeps a compact register of which libraries hold which journal volumes.
 data Options { command: Command }
@@ -161,9 +144,13 @@ fn refuse_to_destroy(out: cli.File) {
 
   var start = List.filled(register.signature.size, u8(0))
   size = io.open(out.path()).read_at(0, edit start)
-  if size > 0 and start[..size] != register.signature.bytes {
-    fail Problem { message: "{out.text()}: this isn't a register, so a build won't replace it" }
+  if size > 0 and not register.has_signature(start[..size]) {
+    fail wont_replace(out, "this isn't a register")
   }
+}
+
+fn wont_replace(out: cli.File, reason: Str) -> Problem {
+  Problem { message: "{out.text()}: {reason}, so a build won't replace it" }
 }
 
 fn read_members(members: cli.File?) -> Vetting {
@@ -222,11 +209,32 @@ fn build_register(inputs: [cli.FileOrDash], options: BuildOptions) {
   }
 
   if has_wrong_names { fail WrongNames {} }
-  built = build.build(held, promised, options.depth)
+  save_build(options.out, build.build(held, promised, options.depth))
+}
 
-  // Building takes long enough for another program to have written there.
-  refuse_to_destroy(options.out)
-  io.save(options.out.path(), built)
+// Other runs only wait from here, and whatever they've recorded by now is kept.
+fn save_build(out: cli.File, built: [u8]) {
+  io.update(out.path(), contents => changes.rebuild(contents else [], built)) catch e {
+    match e {
+      NotARegister(_) => fail wont_replace(out, "this isn't a register")
+      Damaged(_) => fail wont_replace(out, "the register is damaged")
+      io.Error(error) => if error.reason is :invalid {
+        write_directly(out, built)
+      } else {
+        fail error
+      }
+    }
+  }
+}
+
+// A path in /dev can't be updated. A file that it leads to is written in place, without a turn.
+fn write_directly(out: cli.File, built: [u8]) {
+  refuse_to_destroy(out)
+  if io.stat(out.path()) is some(stat) and stat.kind is :file and stat.size > 0 {
+    fail wont_replace(out, "this register isn't given by its own name")
+  }
+
+  io.save(out.path(), built)
 }
 
 // Opens a register, and returns the exit code that `ask` gives for it.

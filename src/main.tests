@@ -300,7 +300,7 @@ test "holdings aren't replaced by a register, as by -o *.tsv or from a pipe" wit
 type Kept = Int where 0 <= it <= 12
 data Existing { kept: Kept, rest: List<u8>, is_readable: Bool }
 
-test "a build replaces just a file that's empty, or that the other commands take for a register" (
+test "a build replaces no file that's neither empty nor a sound register" (
   existing: Existing,
   is_by_link: Bool,
 ) with scenarios {
@@ -318,8 +318,10 @@ test "a build replaces just a file that's empty, or that the other commands take
 
     expected = if not existing.is_readable {
       refused("{out}: access is denied")
-    } else if contents.is_empty() or is_register {
+    } else if contents.is_empty() {
       CommandResult {}
+    } else if is_register {
+      refused("{out}: the register is damaged, so a build won't replace it")
     } else {
       not_replaced(out)
     }

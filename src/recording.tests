@@ -94,6 +94,47 @@ test "withdrawals lists the records in order, or one library's" with scenarios {
   })
 }
 
+test "a record is done while its copy isn't listed, and pending again if it is" with scenarios {
+  with_records(() => {
+    write_file("later", "Cell\t2\tBrown,Duke,MIT,Yale\nCell\t10\tBrown,Yale\n")
+    expect run_command("build later {options}") == CommandResult {}
+    expect run_command("withdrawals r").stdout == all_records
+    expect run_command("withdrawals r --pending").stdout == "Cell\t2\tMIT\n"
+    expect run_command("check r -", input: "Cell\t1\tYale\n").stdout
+      == "Cell\t1\tYale\trefused\tit's already withdrawn\n"
+
+    expect run_command("build held {options}") == CommandResult {}
+    expect run_command("withdrawals r --pending").stdout == all_records
+    expect run_command("who r Cell 1").stdout == "2 copies, minimum 2\nBrown\nDuke\n"
+  })
+}
+
+test "a build won't replace a damaged register, and one to an empty file has no records"
+    with scenarios {
+  with_records(() => {
+    file = read_file_bytes("r") else panic("no register")
+    var flipped = copy file
+    flipped[file.size / 2] ^= 1
+    for damaged in [flipped[..], file[..file.size - 1], file[..8]] {
+      write_file("r", damaged)
+      expect_refusal("build held {options}", [
+        "r: the register is damaged, so a build won't replace it",
+      ])
+    }
+
+    write_file("r", "")
+    expect run_command("build held {options}") == CommandResult {}
+    expect run_command("withdrawals r") == CommandResult {}
+  })
+}
+
+test "whatever fails during a build, the records are kept" with scenarios {
+  with_records(() => {
+    write_file("more", "Mind\t1\tRice\n")
+    check_all_or_nothing("build held more {options}", reads: ["dump r", "withdrawals r"])
+  })
+}
+
 test "nothing is approved if a line can't be read, or the register can't be changed"
     with scenarios {
   line = "Cell\t1\tYale\n"

@@ -49,6 +49,12 @@ cmp held only-copy
 "$PROGRAM" build held --minimum 1 --out /dev/stdout > third.lcr
 cmp first.lcr third.lcr
 
+# A register that a descriptor leads to would be written in place, and lose its records.
+printf 'Cell\t1\tYale\n' | "$PROGRAM" withdraw third.lcr -
+refused "/dev/fd/3: this register isn't given by its own name" held --minimum 1 --out /dev/fd/3 3>> third.lcr
+refused "/dev/stdout: this register isn't given" held --minimum 1 --out /dev/stdout 1<> third.lcr
+test "$("$PROGRAM" withdrawals third.lcr)" = "$(printf 'Cell\t1\tYale')"
+
 # A named pipe is refused without waiting for a writer.
 mkfifo pipe
 refused "pipe: it's a pipe" held --minimum 1 --out pipe
