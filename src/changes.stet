@@ -28,3 +28,14 @@ pub fn withdraw(stored: Register, asks: [Ask]) -> Change {
   recorded.sort()
   Change { file: stored.with_records(recorded), outcomes }
 }
+
+pub fn cancel(stored: Register, asks: [Ask]) -> Change {
+  var recorded = stored.records.list(), outcomes = List<Outcome>()
+  var left = Set.of(recorded)
+  for ask in asks {
+    outcomes.push(if left.swap_remove(record_for(ask)) { :cancelled } else { :not_recorded })
+  }
+
+  recorded.retain(record => left.has(record))
+  Change { file: stored.with_records(recorded), outcomes }
+}

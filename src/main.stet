@@ -30,8 +30,10 @@ type Command =
   // decide those lines, and record the approved ones
   | withdraw(register: cli.File, requests: cli.FileOrDash)
   | withdrawals(register: cli.File, RecordOptions)  // list the recorded withdrawals
-  | dump(register: cli.File)                        // print all the holdings
-  | stats(register: cli.File)                       // count what a register has
+  // remove the records that those lines name
+  | cancel(register: cli.File, requests: cli.FileOrDash)
+  | dump(register: cli.File)   // print all the holdings
+  | stats(register: cli.File)  // count what a register has
 
 data BuildOptions {
   out: cli.File,        // where to save the register
@@ -359,6 +361,7 @@ fn run(command: Command) -> u8 {
     :check(file, asked) => consult(file, stored => check(stored, asked.file()))
     :withdraw(file, asked) => change_records(file, asked.file(), changes.withdraw)
     :withdrawals(file, options) => consult(file, stored => list_records(stored, options))
+    :cancel(file, asked) => change_records(file, asked.file(), changes.cancel)
     :stats(file) => consult(file, stored => {
       io.with_stdout(print => print(reports.stats(stored)))
       0

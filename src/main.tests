@@ -525,8 +525,8 @@ test "no command answers from a register that has one bit wrong" with scenarios 
     file[file.size / 2] ^= 1
     write_file("reg", file)
     for command in [
-      "who reg Cell 1", "gaps reg", "check reg -", "withdraw reg -", "withdrawals reg", "dump reg",
-      "stats reg",
+      "who reg Cell 1", "gaps reg", "check reg -", "withdraw reg -", "withdrawals reg",
+      "cancel reg -", "dump reg", "stats reg",
     ] {
       expect run_command(command, input: "Cell\t1\tYale\n")
         == refused("reg: the register is damaged")

@@ -181,3 +181,38 @@ test "two runs at once can't both have the one spare copy" with scenarios {
     check_concurrent("withdraw r one", "withdraw {each("r", "link")} two")
   })
 }
+
+test "a cancelled copy counts again, and cancelling them all leaves what was built" with scenarios {
+  with_records(() => {
+    expect run_command("cancel r -", input: "Cell\t1\tYale\n")
+      == CommandResult { stdout: "Cell\t1\tYale\tcancelled\n" }
+    expect run_command("withdrawals r").stdout == "Cell\t2\tMIT\nCell\t10\tDuke\n"
+    expect run_command("check r -", input: "Cell\t1\tDuke\n").exit_code == 0
+    expect run_command("cancel r -", input: all_records) == CommandResult {
+      exit_code: 1,
+      stdout: "Cell\t1\tYale\trefused\tit isn't recorded\nCell\t2\tMIT\tcancelled\nCell\t10\tDuke\tcancelled\n",
+    }
+
+    expect run_command("build held --minimum 2 --promises p -o new") == CommandResult {}
+    expect read_file_bytes("r") == read_file_bytes("new")
+  })
+}
+
+test "nothing is cancelled if a line can't be read, or the register can't be changed"
+    with scenarios {
+  with_records(() => {
+    expect_refusal(
+      "cancel r -",
+      ["standard input:4: the title is empty"],
+      "{all_records}\t1\tYale\n",
+    )
+    file_details.chmod("r", 0o400)
+    expect_refusal("cancel r -", ["r: access is denied"], all_records)
+  })
+}
+
+test "whatever fails, all of a run's records are cancelled or none is" with scenarios {
+  with_records(() => check_all_or_nothing("cancel r -", input: all_records, reads: [
+    "withdrawals r",
+  ]))
+}

@@ -14,6 +14,8 @@ pub type Outcome =
   | needed(minimum: Size)
   | unknown_volume
   | unknown_library
+  | cancelled
+  | not_recorded
 
 pub fn parse(line: [u8]) -> Ask {
   (title_field, volume_field, library_field) = fields.split(line, "title, volume and library")
@@ -36,11 +38,11 @@ pub fn report(asks: [Ask], outcomes: [Outcome]) -> Bool {
   }
 
   claim if succeeds {
-    result == every outcome in outcomes { outcome is :approved }
+    result == every outcome in outcomes { outcome is :approved | :cancelled }
   }
 
   io.with_stdout(print => for at in 0..asks.size { print(answer(asks[at], outcomes[at])) })
-  outcomes.all(outcome => outcome is :approved)
+  outcomes.all(outcome => outcome is :approved | :cancelled)
 }
 
 spec fn label_of(ask: Ask) -> [u8] { "{ask.title}\t{ask.number}\t{ask.library}".bytes }
@@ -48,6 +50,7 @@ spec fn label_of(ask: Ask) -> [u8] { "{ask.title}\t{ask.number}\t{ask.library}".
 spec fn ending(outcome: Outcome) -> [u8] {
   match outcome {
     :approved => "\tapproved\n".bytes
+    :cancelled => "\tcancelled\n".bytes
     else => "\trefused\t".bytes + reason(outcome).bytes + "\n".bytes
   }
 }
@@ -56,17 +59,22 @@ fn answer(ask: Ask, outcome: Outcome) -> Text {
   claim result.bytes == label_of(ask) + ending(outcome)
 
   label = "{ask.title}\t{ask.number}\t{ask.library}"
-  if outcome is :approved { "{label}\tapproved\n" } else { "{label}\trefused\t{reason(outcome)}\n" }
+  match outcome {
+    :approved => "{label}\tapproved\n"
+    :cancelled => "{label}\tcancelled\n"
+    else => "{label}\trefused\t{reason(outcome)}\n"
+  }
 }
 
 fn reason(outcome: Outcome) -> Text {
   match outcome {
-    :approved => ""
+    :approved | :cancelled => ""
     :recorded => "it's already withdrawn"
     :not_held => "the library doesn't hold it"
     :approved_earlier => "it was approved on an earlier line"
     :needed(minimum) => "it's needed for the minimum of {minimum}"
     :unknown_volume => "the register has no such volume"
     :unknown_library => "the register has no such library"
+    :not_recorded => "it isn't recorded"
   }
 }
