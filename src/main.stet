@@ -5,7 +5,7 @@ import io
 import system
 import ./batch
 import ./build
-import ./changes { Change }
+import ./changes { Change, LostNames }
 import ./columns { Damaged }
 import ./fields { BadLine }
 import ./holdings
@@ -179,8 +179,8 @@ fn build_register(inputs: [cli.FileOrDash], options: BuildOptions) {
     options.members is none
       or last read_members(file) returned vetting
         and file == options.members
-        and vetting.members is some(members)
-        and every library in held.libraries { members.has(library) }
+        and vetting.members is some(listed)
+        and every library in held.libraries { listed.has(library) }
   }
 
   if options.promises is some(file) and io.is_same_file(file.path(), options.out.path()) {
@@ -198,7 +198,7 @@ fn build_register(inputs: [cli.FileOrDash], options: BuildOptions) {
 
   // If the output is really a file of holdings, say so before a promise misses one of its titles.
   refuse_to_destroy(options.out)
-  has_wrong_names = reader.vetting.has_wrong_names
+  (members, has_wrong_names) = (reader.vetting.members, reader.vetting.has_wrong_names)
   held = reader.finish()
 
   var promised = Promises.new(options.minimum)
@@ -211,15 +211,20 @@ fn build_register(inputs: [cli.FileOrDash], options: BuildOptions) {
   }
 
   if has_wrong_names { fail WrongNames {} }
-  save_build(options.out, build.build(held, promised, options.depth))
+  save_build(options.out, build.build(held, promised, options.depth), members)
 }
 
 // Other runs only wait from here, and whatever they've recorded by now is kept.
-fn save_build(out: cli.File, built: [u8]) {
-  io.update(out.path(), contents => changes.rebuild(contents else [], built)) catch e {
+fn save_build(out: cli.File, built: [u8], members: Set<List<u8>>?) {
+  io.update(out.path(), contents => changes.rebuild(contents else [], built, members)) catch e {
     match e {
       NotARegister(_) => fail wont_replace(out, "this isn't a register")
       Damaged(_) => fail wont_replace(out, "the register is damaged")
+      LostNames(lost) => {
+        for name in lost.titles { report_lost("title", name) }
+        for name in lost.libraries { report_lost("library", name) }
+        fail WrongNames {}
+      }
       io.Error(error) => if error.reason is :invalid {
         write_directly(out, built)
       } else {
@@ -227,6 +232,13 @@ fn save_build(out: cli.File, built: [u8]) {
       }
     }
   }
+}
+
+fn report_lost(what: Str, name: Str) {
+  _ = report(
+    2,
+    "the holdings have no {what} \"{name}\", so correct the name or cancel its pending withdrawals",
+  )
 }
 
 // A path in /dev can't be updated. A file that it leads to is written in place, without a turn.

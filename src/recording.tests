@@ -216,3 +216,42 @@ test "whatever fails, all of a run's records are cancelled or none is" with scen
     "withdrawals r",
   ]))
 }
+
+fn lost(what: Str, name: Str) -> Text {
+  "the holdings have no {what} \"{name}\", so correct the name or cancel its pending withdrawals"
+}
+
+test "a build is refused if it respells a name in a pending record" with scenarios {
+  with_records(() => {
+    write_file("respelled", held.replace("MIT", "M.I.T."))
+    expect_refusal("build respelled {options}", [lost("library", "MIT")])
+
+    write_file("other", "The Cell\t1\tBrown,Yale\n")
+    expect_refusal("build other --minimum 2 -o r", [
+      lost("title", "Cell"),
+      lost("library", "Duke"),
+      lost("library", "MIT"),
+    ])
+
+    expect run_command("cancel r -", input: "Cell\t2\tMIT\n").exit_code == 0
+    expect run_command("build respelled {options}") == CommandResult {}
+  })
+}
+
+test "a member may lose its last copy, and a done record needs neither of its names"
+    with scenarios {
+  with_records(() => {
+    write_file("later", run_command("dump r").stdout)
+    write_file("members", "Brown\nDuke\nYale\n")
+    expect_refusal("build later --members members {options}", [lost("library", "MIT")])
+    write_file("members", "Brown\nDuke\nMIT\nYale\n")
+    expect run_command("build later --members members {options}") == CommandResult {}
+
+    write_file("other", "Mind\t1\tRice\n")
+    expect run_command("build other --minimum 1 -o r") == CommandResult {}
+    expect run_command("withdrawals r").stdout == all_records
+    expect run_command("withdrawals r --library MIT") == CommandResult { stdout: "Cell\t2\tMIT\n" }
+    expect run_command("withdrawals r --library MIT --pending") == CommandResult {}
+    expect run_command("dump r").stdout == "Mind\t1\tRice\n"
+  })
+}
