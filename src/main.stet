@@ -14,6 +14,7 @@ import ./promises { Promises }
 import ./register { NotARegister, Register }
 import ./reports
 import ./requests { Ask, Outcome }
+import ./shortfalls
 import ./vetting { Vetting }
 
 claim never uses files except [files.read, io.save, io.update]
@@ -216,7 +217,12 @@ fn build_register(inputs: [cli.FileOrDash], options: BuildOptions) {
 
 // Other runs only wait from here, and whatever they've recorded by now is kept.
 fn save_build(out: cli.File, built: [u8], members: Set<List<u8>>?) {
-  io.update(out.path(), contents => changes.rebuild(contents else [], built, members)) catch e {
+  var warnings = List<Text>()
+  io.update(out.path(), contents => {
+    file = changes.rebuild(contents else [], built, members)
+    warnings = shortfalls.warnings(register.open(file))
+    file
+  }) catch e {
     match e {
       NotARegister(_) => fail wont_replace(out, "this isn't a register")
       Damaged(_) => fail wont_replace(out, "the register is damaged")
@@ -231,6 +237,11 @@ fn save_build(out: cli.File, built: [u8], members: Set<List<u8>>?) {
         fail error
       }
     }
+  }
+
+  // These have tabs, which `report` would escape.
+  for some_lines in warnings.chunks(1000) {
+    io.print_error(some_lines.map(line => "lastcopies: {line}").join("\n"))
   }
 }
 

@@ -255,3 +255,58 @@ test "a member may lose its last copy, and a done record needs neither of its na
     expect run_command("dump r").stdout == "Mind\t1\tRice\n"
   })
 }
+
+fn warning(minimum: Int, request: Str) -> Text {
+  "lastcopies: below its minimum of {minimum}, with this withdrawal pending:\t{request}\n"
+}
+
+test "a build names a pending record whose volume has lost another copy" with scenarios {
+  with_records(() => {
+    write_file("later", "Cell\t1\tBrown,Duke\nCell\t2\tBrown,Duke,MIT,Yale\nCell\t10\tDuke,Yale\n")
+    expect run_command("build later {options}")
+      == CommandResult { stderr: warning(2, "Cell\t10\tDuke") }
+    expect run_command("withdrawals r --pending").stdout == "Cell\t2\tMIT\nCell\t10\tDuke\n"
+
+    asked = "Cell\t10\tDuke\nCell\t1\tYale\nCell\t1\tYale\nCell\t2\tBrown\n"
+    answers = """
+      Cell\t10\tDuke\tcancelled
+      Cell\t1\tYale\tcancelled
+      Cell\t1\tYale\trefused\tit isn't recorded
+      Cell\t2\tBrown\trefused\tit isn't recorded
+
+      """
+
+    expect run_command("cancel r -", input: asked)
+      == CommandResult { exit_code: 1, stdout: answers }
+    expect run_command("dump r").stdout
+      == "Cell\t1\tBrown,Duke\nCell\t2\tBrown,Duke,Yale\nCell\t10\tDuke,Yale\n"
+  })
+}
+
+test "a raised minimum names each pending record of its volumes, and no done one" with scenarios {
+  with_records(() => {
+    expect run_command("build held --minimum 1 -o r") == CommandResult {}
+    expect run_command("withdraw r -", input: "Cell\t2\tYale\nCell\t2\tBrown\n").exit_code == 0
+    write_file("later", held.replace("MIT,Yale", "MIT"))
+    expect run_command("build later {options}")
+      == CommandResult { stderr: warning(3, "Cell\t2\tBrown") + warning(3, "Cell\t2\tMIT") }
+  })
+}
+
+table Concurrent | arguments: Str {
+  withdraw       | "withdraw r asked"
+  cancel         | "cancel r asked"
+  build          | "build later --minimum 2 -o r"
+  respell        | "build respelled --minimum 2 -o r"
+  dump           | "dump r"
+}
+
+test "a build, a withdrawal and a cancellation at once act as if they took turns" with scenarios {
+  (first, second) = (each(Concurrent.all), each(Concurrent.all))
+  with_records(() => {
+    write_file("asked", "Cell\t1\tYale\nCell\t1\tDuke\nCell\t2\tMIT\nCell\t2\tBrown\n")
+    write_file("later", "{held}Cell\t1\tRice\n")
+    write_file("respelled", held.replace("MIT", "M.I.T."))
+    check_concurrent(first.arguments, second.arguments)
+  })
+}
