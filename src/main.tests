@@ -560,6 +560,29 @@ test "a register that an earlier version saved still reads the same" with scenar
   })
 }
 
+// A register with three records, as the first version that had records saved it.
+const saved_with_records = """
+  4c415354434f500201040000000000000000000000000000000800000000000000000443656c6c030400000000000000
+  03000000000000000ad80100000000000000000b59616c654d495444756b650300000000000000000000000000000000
+  08000000000000000003010000000000000004000000000000000a100900000000000000000300000000000000000200
+  0000000000000924000000000000000004050000000000000004000000000000000a40b700000000000000001042726f
+  776e44756b654d495459616c6501040000000000000000000000000000000800000000000000000443656c6c08020000
+  000000000000010000000000000009020000000000000000020300000000000000010000000000000009020000000000
+  000000040000000000000000020000000000000009b40000000000000000010300000000000000000000000000000008
+  000000000000000003010000000000000004000000000000000a10090000000000000000030200000000000000010000
+  000000000009020000000000000000030100000000000000020000000000000009240000000000000000030000000000
+  0000000100000000000000090200000000000000003a480248
+  """
+
+test "records that an earlier version saved still read the same" with scenarios {
+  with_register(() => {
+    write_saved(saved_with_records)
+    expect run_command("withdrawals saved --pending")
+      == CommandResult { stdout: "Cell\t1\tYale\nCell\t2\tMIT\nCell\t10\tDuke\n" }
+    expect run_command("who saved Cell 2").stdout == "3 copies, minimum 3\nBrown\nDuke\nYale\n"
+  })
+}
+
 // A register with no volumes, which an earlier version could build.
 const saved_empty = """
   4c415354434f500100080000000000000000000008000000000000000000080008000000000000000000080000000000

@@ -1,8 +1,8 @@
 // Runs the commands that record withdrawals, and those that have to heed them.
 import file_details
 import server/scenarios {
-  CommandResult, check_all_or_nothing, check_concurrent, read_file_bytes, run_command,
-  start_command, wait, write_file,
+  CommandResult, check_all_or_nothing, check_concurrent, power_loss, read_file_bytes, run_command,
+  set_disk_fault, start_command, wait, write_file,
 }
 import ./main
 
@@ -308,5 +308,45 @@ test "a build, a withdrawal and a cancellation at once act as if they took turns
     write_file("later", "{held}Cell\t1\tRice\n")
     write_file("respelled", held.replace("MIT", "M.I.T."))
     check_concurrent(first.arguments, second.arguments)
+  })
+}
+
+test "a full disk leaves the register as it was, with no verdict printed" with scenarios {
+  with_records(() => {
+    set_disk_fault(:full)
+    expect run_command("check r -", input: "Cell\t1\tYale\n").exit_code == 1
+    expect_refusal("cancel r -", ["r: the disk is full"], all_records)
+    set_disk_fault(:ok)
+    expect run_command("cancel r -", input: all_records).exit_code == 0
+    set_disk_fault(:full)
+    expect_refusal("withdraw r -", ["r: the disk is full"], all_records)
+  })
+}
+
+test "through crashes and races, each printed approval is saved and each minimum kept"
+    with scenarios {
+  with_register(() => {
+    libraries = ["Brown", "Duke", "Yale"]
+    for name in libraries { write_file(name, "Cell\t1\t{name}\nCell\t2\t{name}\n") }
+
+    var printed = ""
+    simulate(() => {
+      runs = libraries.map(name => start_command("withdraw r {name}"))
+      rebuild = start_command("build held {options}")
+      for process in runs + [rebuild] { _ = process.wait_for_exit(10m) }
+      printed = runs.map(process => process.stdout()).join("")
+    })
+
+    power_loss()
+    recorded = run_command("withdrawals r")
+    expect recorded.exit_code == 0
+    for line in printed.lines() {
+      if line.strip_suffix("\tapproved") is some(request) {
+        expect recorded.stdout.lines().has(request)
+      }
+    }
+
+    // Each volume had one copy to spare.
+    for volume in 1..=2 { expect recorded.stdout.count("Cell\t{volume}\t") <= 1 }
   })
 }
