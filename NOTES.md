@@ -22,7 +22,7 @@
 - A volume's minimum comes from one minimum for the whole consortium, which has to be given, and from promises that raise it for some volumes. Where several apply, the highest wins.
 - `check` changes nothing, so for it "taken together" means the records and the requests in one file. Two files that are only checked can each be given the same spare copy.
 - `withdraw` decides, prints and exits as `check` does, and records each approved line, even if others are refused. `cancel` removes the record that each line names, in order, and refuses a line that has none.
-- `withdraw` and `cancel` read all their lines before they wait for their turn, and print only after saving. If a line can't be read or the save fails, they print no verdict, change nothing and exit with 2. If only the printing fails, the changes stay.
+- `withdraw` and `cancel` read all their lines before they wait for their turn, and print only after saving. If a line can't be read or the save fails, they print no verdict, change nothing and exit with 2. If only the printing fails, the changes stay. So do those of a save whose disk fails at the last step, with the new file in place, since undoing it could lose another run's records. The message says so in both cases.
 - A record names a title, a volume and a library. It's pending if the latest build's holdings list that copy, and is otherwise done.
 - A request for a recorded copy, pending or done, is refused with `it's already withdrawn`, ahead of every other reason.
 - Which titles, volumes and libraries are known, and all that `stats` counts, come from the latest build alone. Records neither add to them nor take from them.

@@ -349,13 +349,19 @@ fn change_records(
   change: fn(Register, [Ask]) -> Change fails Damaged,
 ) -> u8 {
   asks = read_requests(asked)
-  var outcomes = List<Outcome>()
+  var outcomes = List<Outcome>(), seen: io.Stat? = none
   io.update(file.path(), contents => {
     bytes = contents else fail io.error(file.path(), :missing)
     changed = with_opened(file, bytes, stored => change(stored, asks))
     outcomes = take changed.outcomes
+    seen = io.stat(file.path())
     take changed.file
-  })
+  }) catch io.Error(error) {
+    // The disk can fail once the new file is in place. Putting the old one back isn't safe, since
+    // the new one may be another run's, with approvals that it has printed.
+    if seen is none or io.stat(file.path()) == seen { fail error }
+    fail Problem { message: "{error.unquoted()}, and the register may have changed" }
+  }
 
   answer(asks, outcomes) catch e {
     fail Problem { message: "the register was saved, but the answers were lost: {e.unquoted()}" }

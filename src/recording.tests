@@ -350,3 +350,17 @@ test "through crashes and races, each printed approval is saved and each minimum
     for volume in 1..=2 { expect recorded.stdout.count("Cell\t{volume}\t") <= 1 }
   })
 }
+
+test "a run says so if the disk fails once its records are in place" with scenarios {
+  (good_syncs, ending) = each((0, ""), (1, ", and the register may have changed"))
+  with_register(() => {
+    set_disk_fault(:error_after(good_syncs))
+    expect run_command("withdraw r -", input: all_records) == CommandResult {
+      exit_code: 2,
+      stderr: "lastcopies: r: the system reported an error{ending}\n",
+    }
+
+    set_disk_fault(:ok)
+    expect run_command("withdrawals r").stdout == if good_syncs == 0 { "" } else { all_records }
+  })
+}
