@@ -64,3 +64,22 @@ timeout 60 sh -c '{ cp held late; cat promised; } > pipe' &
 refused "late: this isn't a register" held --minimum 1 --promises pipe --out late
 wait
 cmp held late
+
+# Twenty libraries ask at once for a volume that has five spare copies, and a build runs meanwhile.
+seq -f 'Cell	1	L%g' 20 > shelves
+"$PROGRAM" build shelves --minimum 15 --out shared.lcr
+for n in $(seq 20); do
+  printf 'Cell\t1\tL%s\n' "$n" | "$PROGRAM" withdraw shared.lcr - > "answer$n" &
+done
+"$PROGRAM" build shelves --minimum 15 --out shared.lcr
+wait
+cat answer* | grep 'approved$' | cut -f 1-3 | LC_ALL=C sort > approved
+test "$(wc -l < approved)" -eq 5
+"$PROGRAM" withdrawals shared.lcr | diff approved -
+
+# If only the printing fails, the changes stay and the message says so.
+code=0
+"$PROGRAM" cancel shared.lcr approved > /dev/full 2> message || code=$?
+test "$code" = 2
+grep -q 'the register was saved, but the answers were lost' message
+test -z "$("$PROGRAM" withdrawals shared.lcr)"

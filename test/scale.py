@@ -7,6 +7,7 @@ number of volumes, which is two million by default.
 import filecmp
 import os
 import random
+import shutil
 import subprocess
 import sys
 import time
@@ -60,7 +61,9 @@ def lastcopies(*arguments, exit_code=0):
         done = subprocess.run(command, stdout=out, stderr=subprocess.PIPE, text=True)
     print(f"{time.monotonic() - start:6.2f} s  {' '.join(arguments)}")
     assert done.returncode == exit_code, f"the exit code was {done.returncode}: {done.stderr}"
-    return done.stderr.splitlines()
+
+    # The development build that tests use says so when it skips a slow contract.
+    return [line for line in done.stderr.splitlines() if not line.startswith("note: Testing a ")]
 
 
 def printed():
@@ -83,6 +86,43 @@ def check_members():
         for line, name in enumerate(strangers, 1)
     ]
     assert filecmp.cmp("reg", "listed", shallow=False)
+
+
+def check_records(verdicts, shelves):
+    """Records what check approved, keeps it through a rebuild, and cancels it."""
+    shutil.copy("reg", "kept")
+    lastcopies("withdraw", "kept", "asked", exit_code=1)
+    assert printed() == verdicts
+    approved = [line.split("\t") for line in verdicts.splitlines() if line.endswith("\tapproved")]
+    records = sorted((title, int(volume), library) for title, volume, library, _ in approved)
+    listing = "".join(f"{title}\t{volume}\t{library}\n" for title, volume, library in records)
+    print(len(records), "records,", os.path.getsize("kept"), "bytes")
+
+    lastcopies("check", "kept", "asked", exit_code=1)
+    assert "\tapproved\n" not in printed()
+
+    # The higher minimum is one that some volumes have already been taken below.
+    warnings = lastcopies("build", "held", "--minimum", str(MINIMUM + 1), "-o", "kept")
+    assert [line.split("\t")[1:] for line in warnings] == [
+        [title, str(volume), library]
+        for title, volume, library in records
+        if len(shelves[title, volume]) <= MINIMUM
+    ]
+
+    lastcopies("dump", "kept")
+    with open("held") as held, open("out") as dumped:
+        for before, after in zip(held, dumped, strict=True):
+            title, volume, _ = before.split("\t")
+            shelf = shelves.get((title, int(volume)))
+            left = before if shelf is None else f"{title}\t{volume}\t{','.join(sorted(shelf))}\n"
+            assert after == left
+
+    lastcopies("withdrawals", "kept", "--pending")
+    assert printed() == listing
+    os.rename("out", "recorded")
+    lastcopies("cancel", "kept", "recorded")
+    lastcopies("dump", "kept")
+    assert filecmp.cmp("held", "out", shallow=False)
 
 
 def main(wanted_volumes):
@@ -143,6 +183,8 @@ def main(wanted_volumes):
         verdict = "approved" if is_safe else "refused"
         assert line.split("\t")[:4] == [title, str(volume), library, verdict], line
     print(len(requests), "requests")
+
+    check_records(printed(), shelves)
 
 
 main(int(sys.argv[1]) if len(sys.argv) > 1 else 2_000_000)
