@@ -91,7 +91,7 @@ fn stock_at(stored: Register, title: Size, number: VolumeNumber) -> Stock? {
 }
 
 fn is_recorded(stored: Register, ask: Ask) -> Bool {
-  stored.records.has(stored.records.span(ask.title), ask.number, ask.library) catch _ { false }
+  has_record(stored, stored.records.of_title(ask.title), ask) catch _ { false }
 }
 
 spec fn stock_of(stored: Register, title: Text, number: VolumeNumber) -> Stock? {
@@ -185,7 +185,7 @@ fn Batch.look_up(edit self, ask: Ask) -> (Lookup, Request) {
   claim if succeeds { is_lookup(result.0, result.1, ask, @stored, @stocks) }
 
   title = @known_titles.get_or_insert_by(ask.title, () => find_title(@stored, ask.title))
-  if @stored.records.has(title.recorded, ask.number, ask.library) { return (:recorded, nothing) }
+  if has_record(@stored, title.recorded, ask) { return (:recorded, nothing) }
 
   index = title.index else return (:unknown_volume, nothing)
   volume = @stocks.position_of(@stored, index, title.recorded, ask.number)
@@ -196,7 +196,11 @@ fn Batch.look_up(edit self, ask: Ask) -> (Lookup, Request) {
 }
 
 fn find_title(stored: Register, name: Str) -> Title {
-  Title { index: stored.titles.find(name), recorded: stored.records.span(name) }
+  Title { index: stored.titles.find(name), recorded: stored.records.of_title(name) }
+}
+
+fn has_record(stored: Register, title: Span, ask: Ask) -> Bool {
+  stored.records.has(stored.records.of_volume(title, ask.number), ask.library)
 }
 
 fn Stocks.position_of(

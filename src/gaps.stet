@@ -128,11 +128,13 @@ fn Finder.holds(edit self, title: Span, entry: Entry) -> Bool {
   @copies[entry.set] = copies
   if copies == 0 { return false }
 
-  gone = @stored.withdrawers(title, entry.number)
-  if @library is some(library) { return not gone.has(library) }
+  // The records only have to be read if there are enough of them to have taken every copy.
+  if copies > @stored.records.of_volume(title, entry.number).size() { return true }
+  if @library is some(library) {
+    return not @stored.withdrawers(title, entry.number).has(library)
+  }
 
-  // The set only has to be rebuilt again if the records could have taken all of its copies.
-  copies > gone.size or not @stored.holders(title, entry).is_empty()
+  not @stored.holders(title, entry).is_empty()
 }
 
 // Returns the volumes from `first` to `last` that aren't in `held`.

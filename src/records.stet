@@ -25,8 +25,10 @@ pub type RecordTable {
   library_places: Column,
 }
 
-// Where one title's records are in the table.
+// Where one title's records are in the table, or one volume's.
 pub data Span { start: Size, end: Size }
+
+pub fn Span.size(self) -> Int { @end - @start }
 
 // ## Writing
 
@@ -81,7 +83,9 @@ pub fn RecordTable.size(self) -> Size { @numbers.size }
 
 fn RecordTable.title_at(self, index: Size) -> [u8] { @titles.at(@title_places.at(index)) }
 
-fn RecordTable.library_at(self, index: Size) -> [u8] { @libraries.at(@library_places.at(index)) }
+pub fn RecordTable.library_at(self, index: Size) -> [u8] {
+  @libraries.at(@library_places.at(index))
+}
 
 // Returns all the records, in order.
 pub fn RecordTable.list(self) -> List<Record> {
@@ -96,25 +100,20 @@ pub fn RecordTable.list(self) -> List<Record> {
   found
 }
 
-pub fn RecordTable.span(self, title: [u8]) -> Span {
+pub fn RecordTable.of_title(self, title: [u8]) -> Span {
   start = columns.search(0, @size(), each => @title_at(each) < title)
   Span { start, end: columns.search(start, @size(), each => @title_at(each) <= title) }
 }
 
-// Returns the names of the libraries that have withdrawn a volume of the title with this span.
-pub fn RecordTable.withdrawers(self, title: Span, number: VolumeNumber) -> List<[u8]> {
-  var found = List<[u8]>()
+pub fn RecordTable.of_volume(self, title: Span, number: VolumeNumber) -> Span {
   start = columns.search(title.start, title.end, each => @numbers.at(each) < number)
-  for index in start..title.end {
-    if @numbers.at(index) != number { break }
-    found.push(@library_at(index))
-  }
-
-  found
+  if start == title.end or @numbers.at(start) != number { return Span { start, end: start } }
+  Span { start, end: columns.search(start, title.end, each => @numbers.at(each) <= number) }
 }
 
-pub fn RecordTable.has(self, title: Span, number: VolumeNumber, library: [u8]) -> Bool {
-  @withdrawers(title, number).has(library)
+pub fn RecordTable.has(self, volume: Span, library: [u8]) -> Bool {
+  index = columns.search(volume.start, volume.end, each => @library_at(each) < library)
+  index < volume.end and @library_at(index) == library
 }
 
 // The request that was approved for a record, without a line ending.

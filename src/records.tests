@@ -24,7 +24,11 @@ test "records read back, and each is found under its own volume" (picks: Set<(Pi
   for title in some_names {
     for number in some_numbers {
       own = sorted.filter(record => record.title == title.bytes and record.number == number)
-      expect table.withdrawers(table.span(title), number) == own.map(record => record.library)
+      volume = table.of_volume(table.of_title(title), number)
+      expect volume.size() == own.size
+      for library in some_names {
+        expect table.has(volume, library) == own.any(record => record.library == library.bytes)
+      }
     }
   }
 }
@@ -39,5 +43,5 @@ test "records that are out of order are damage" {
 test "the empty table has no records" {
   table = empty()
   expect table.list().is_empty()
-  expect table.withdrawers(table.span("A"), 0).is_empty()
+  expect table.of_title("A").size() == 0
 }

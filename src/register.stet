@@ -244,13 +244,14 @@ pub fn Register.find_library(self, name: [u8]) -> Library? {
   Library.of(try @libraries.find(name)) else fail Damaged {}
 }
 
-pub fn Register.records_of(self, title: Size) -> Span { @records.span(@titles.at(title)) }
+pub fn Register.records_of(self, title: Size) -> Span { @records.of_title(@titles.at(title)) }
 
 // Returns the register's libraries that have withdrawn a volume of the title with this span.
 pub fn Register.withdrawers(self, title: Span, number: VolumeNumber) -> List<Library> {
   var found = List<Library>()
-  for name in @records.withdrawers(title, number) {
-    if @find_library(name) is some(library) { found.push(library) }
+  volume = @records.of_volume(title, number)
+  for index in volume.start..volume.end {
+    if @find_library(@records.library_at(index)) is some(library) { found.push(library) }
   }
 
   found
