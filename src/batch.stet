@@ -26,13 +26,9 @@ type Batch {
   stocks: Stocks,
 
   // The names that have been looked up, since a hash table is quicker than the register's search.
-  known_titles: Map<Text, Title> = Map(),
   known_libraries: Map<Text, Library?> = Map(),
 }
   claim @stocks.are_from(@stored)
-  claim every name, title in @known_titles {
-    find_title(@stored, name) returns found and found == title
-  }
   claim every name, library in @known_libraries {
     @stored.find_library(name) returns found and found == library
   }
@@ -160,31 +156,58 @@ pub fn decide(stored: Register, asks: [Ask]) -> List<Outcome> {
     are_fair(stored, asks, result) and are_safe(stored, asks, result)
   }
 
-  var batch = Batch { stored, stocks: Stocks {} }
+  titles = find_titles(stored, asks)
+  var batch = Batch { stored, stocks: Stocks.load(stored, asks, titles) }
   for at, ask in asks {
     invariant identical(batch.stored, stored), batch.asks == asks[..at]
 
-    batch.add(ask)
+    batch.add(ask, titles[at])
   }
 
   batch.outcomes()
 }
 
-fn Batch.add(edit self, ask: Ask) {
+// Returns each line's title.
+fn find_titles(stored: Register, asks: [Ask]) -> List<Title> {
+  var known = Map<Text, Title>(), titles = List<Title>()
+  for ask in asks {
+    titles.push(known.get_or_insert_by(ask.title, () => find_title(stored, ask.title)))
+  }
+
+  titles
+}
+
+// Looks the volumes up in the register's order. Neighbors share most of their owners' tree, so for
+// a long file this is several times quicker than the order of the lines.
+fn Stocks.load(stored: Register, asks: [Ask], titles: [Title]) -> Stocks {
+  var volumes = List<(Size, VolumeNumber, Span)>()
+  for at, title in titles {
+    if title.index is some(index) { volumes.push((index, asks[at].number, title.recorded)) }
+  }
+
+  volumes.sort_by_int(volume => volume.0)
+  var stocks = Stocks {}
+  for (index, number, recorded) in volumes {
+    _ = stocks.position_of(stored, index, recorded, number)
+  }
+
+  stocks
+}
+
+fn Batch.add(edit self, ask: Ask, title: Title) {
   claim identical(@stored, old @stored)
   claim if succeeds { @asks == old @asks + [ask] }
 
-  (lookup, request) = @look_up(ask)
+  (lookup, request) = @look_up(ask, title)
   @lookups.push(lookup)
   @requests.push(request)
   @asks = proof_only(@asks + [ask])
 }
 
-fn Batch.look_up(edit self, ask: Ask) -> (Lookup, Request) {
+fn Batch.look_up(edit self, ask: Ask, title: Title) -> (Lookup, Request) {
   claim identical(@stored, old @stored), @asks == old @asks
   claim if succeeds { is_lookup(result.0, result.1, ask, @stored, @stocks) }
 
-  title = @known_titles.get_or_insert_by(ask.title, () => find_title(@stored, ask.title))
   if has_record(@stored, title.recorded, ask) { return (:recorded, nothing) }
 
   index = title.index else return (:unknown_volume, nothing)
