@@ -277,3 +277,20 @@ pub inline fn search(start: Size, end: Size, is_before: fn(Size) -> Bool fails D
 
   low
 }
+
+// The same as `search`, but it takes fewer steps the nearer the answer is to `start`.
+pub inline fn search_near(
+  start: Size,
+  end: Size,
+  is_before: fn(Size) -> Bool fails Damaged,
+) -> Size {
+  var low = start, high = start
+  while high < end and is_before(high) {
+    invariant start <= low <= high, low == start or is_before(low - 1) returns true
+
+    low = high + 1
+    high = min(low + (high - start), end)
+  }
+
+  search(low, high, is_before)
+}

@@ -14,19 +14,20 @@ pub data Gap { first: VolumeNumber, last: VolumeNumber }
 pub type Finder {
   pub readonly stored: Register,
   pub readonly library: Library?,
-  copies: List<u32?>,  // For each set that has been rebuilt so far, how many of its owners count.
+  copies: List<u8?>,  // For each set that has been rebuilt so far, how many of its owners count.
 }
   claim @copies.size == @stored.sets.rows().parents.size
   claim every set, known in @copies { known is none or known == @count_in(set) }
 
 // How many of a set's owners count. It's only for claims, and gives none if the set is damaged.
-fn Finder.count_in(self, set: Size) -> u32? {
+fn Finder.count_in(self, set: Size) -> u8? {
   count_copies(@stored, @library, set) catch _ { none }
 }
 
-fn count_copies(stored: Register, library: Library?, set: Size) -> u32 {
+// Counts no further than 255, which keeps the cache small.
+fn count_copies(stored: Register, library: Library?, set: Size) -> u8 {
   listed = stored.sets.owners(set)
-  if library is some(own) { u32(listed.has(own)) } else { u32.of(listed.size) else fail Damaged {} }
+  if library is some(own) { u8(listed.has(own)) } else { u8(min(listed.size, 255)) }
 }
 
 // Whether a volume of the title with this span counts as held.
@@ -65,7 +66,7 @@ pub spec fn are_apart(gaps: [Gap]) -> Bool {
 pub fn Finder.new(stored: Register, library: Library?) -> Finder {
   claim identical(result.stored, stored), result.library == library
 
-  Finder { stored, library, copies: List<u32?>.filled(stored.sets.size(), none) }
+  Finder { stored, library, copies: List<u8?>.filled(stored.sets.size(), none) }
 }
 
 pub fn Finder.gaps(edit self, title: Size) -> List<Gap> {

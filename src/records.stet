@@ -102,13 +102,12 @@ pub fn RecordTable.list(self) -> List<Record> {
 
 pub fn RecordTable.of_title(self, title: [u8]) -> Span {
   start = columns.search(0, @size(), each => @title_at(each) < title)
-  Span { start, end: columns.search(start, @size(), each => @title_at(each) <= title) }
+  Span { start, end: columns.search_near(start, @size(), each => @title_at(each) <= title) }
 }
 
-pub fn RecordTable.of_volume(self, title: Span, number: VolumeNumber) -> Span {
-  start = columns.search(title.start, title.end, each => @numbers.at(each) < number)
-  if start == title.end or @numbers.at(start) != number { return Span { start, end: start } }
-  Span { start, end: columns.search(start, title.end, each => @numbers.at(each) <= number) }
+pub inline fn RecordTable.of_volume(self, title: Span, number: VolumeNumber) -> Span {
+  start = columns.search_near(title.start, title.end, each => @numbers.at(each) < number)
+  Span { start, end: columns.search_near(start, title.end, each => @numbers.at(each) <= number) }
 }
 
 pub fn RecordTable.has(self, volume: Span, library: [u8]) -> Bool {

@@ -56,21 +56,16 @@ pub fn stats(stored: Register) -> Text {
 pub fn dump(stored: Register, print: fn([u8]) fails io.Error) {
   library_names = stored.libraries.list()
   var line = List<u8>(), owner_field = List<u8>(), last_set: Size? = none
-  var listed = List<Library>(), last_gone = List<Library>()
+  var listed = List<Library>()
   for title in 0..stored.titles.size() {
-    (name, recorded) = (stored.titles.at(title), stored.records_of(title))
+    name = stored.titles.at(title)
+    var rest = stored.records_of(title)  // The records of the volumes that are still to come.
     for entry in stored.volumes.run(title) {
-      gone = stored.withdrawers(recorded, entry.number)
-      if last_set != entry.set or last_gone != gone {
-        if last_set != entry.set { listed = stored.sets.owners(entry.set) }
+      if last_set != entry.set {
+        last_set = entry.set
+        listed = stored.sets.owners(entry.set)
         owner_field.clear()
-        for library in listed {
-          if gone.has(library) { continue }
-          if not owner_field.is_empty() { owner_field.push(',') }
-          owner_field.extend(library_names.get(library) else fail Damaged {})
-        }
-
-        (last_set, last_gone) = (entry.set, gone)
+        put_owners(edit owner_field, listed, [], library_names)
       }
 
       line.clear()
@@ -78,9 +73,26 @@ pub fn dump(stored: Register, print: fn([u8]) fails io.Error) {
       line.push('\t')
       line.extend_number(entry.number, 10)
       line.push('\t')
-      line.extend(owner_field)
+      own = stored.records.of_volume(rest, entry.number)
+      rest.start = own.end
+      if own.size() == 0 {
+        line.extend(owner_field)
+      } else {
+        put_owners(edit line, listed, stored.withdrawers(own, entry.number), library_names)
+      }
+
       line.push('\n')
       print(line)
     }
+  }
+}
+
+// Appends the names of the listed libraries that aren't gone, with commas between them.
+fn put_owners(edit out: List<u8>, listed: [Library], gone: [Library], names: [[u8]]) {
+  start = out.size
+  for library in listed {
+    if gone.any(each => each == library) { continue }
+    if out.size > start { out.push(',') }
+    out.extend(names.get(library) else fail Damaged {})
   }
 }
