@@ -284,9 +284,16 @@ pub inline fn search_near(
   end: Size,
   is_before: fn(Size) -> Bool fails Damaged,
 ) -> Size {
+  claim if succeeds and start <= end {
+    start <= result <= end
+      and (result == start or is_before(result - 1) returns true)
+      and (result == end or is_before(result) returns false)
+  }
+
   var low = start, high = start
   while high < end and is_before(high) {
-    invariant start <= low <= high, low == start or is_before(low - 1) returns true
+    invariant start <= low <= high <= max(start, end)
+    invariant low == start or is_before(low - 1) returns true
 
     low = high + 1
     high = min(low + (high - start), end)

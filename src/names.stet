@@ -66,7 +66,11 @@ pub fn put(edit out: List<u8>, list: [[u8]]) {
   cursor.put_length_prefixed(edit out, text)
 }
 
-pub fn empty() -> Names { Names { ends: columns.empty(), text: [] } }
+pub fn empty() -> Names {
+  claim result.contents() is some(names) and names.is_empty()
+
+  Names { ends: columns.empty(), text: [] }
+}
 
 pub fn next(edit input: cursor.Cursor) -> Names {
   claim if parse(old input.rest) is some((names, rest)) {
