@@ -51,6 +51,17 @@ spec fn Stocks.are_from(self, stored: Register) -> Bool {
   every key, position in @positions { stock_at(stored, key.0, key.1) == @list[position] }
 }
 
+spec fn Title.is_for(self, name: Text, stored: Register) -> Bool {
+  stored.titles.find(name) returns index
+    and index == @index
+    and stored.records.of_title(name) returns recorded
+    and recorded == @recorded
+}
+
+spec fn are_titles(titles: [Title], asks: [Ask], stored: Register) -> Bool {
+  titles.size == asks.size and every at, ask in asks { titles[at].is_for(ask.title, stored) }
+}
+
 spec fn is_lookup(
   lookup: Lookup,
   request: Request,
@@ -169,8 +180,13 @@ pub fn decide(stored: Register, asks: [Ask]) -> List<Outcome> {
 
 // Returns each line's title.
 fn find_titles(stored: Register, asks: [Ask]) -> List<Title> {
+  claim if succeeds { are_titles(result, asks, stored) }
+
   var known = Map<Text, Title>(), titles = List<Title>()
-  for ask in asks {
+  for at, ask in asks {
+    invariant are_titles(titles, asks[..at], stored)
+    invariant every name, title in known { title.is_for(name, stored) }
+
     titles.push(known.get_or_insert_by(ask.title, () => find_title(stored, ask.title)))
   }
 
@@ -180,14 +196,23 @@ fn find_titles(stored: Register, asks: [Ask]) -> List<Title> {
 // Looks the volumes up in the register's order. Neighbors share most of their owners' tree, so for
 // a long file this is several times quicker than the order of the lines.
 fn Stocks.load(stored: Register, asks: [Ask], titles: [Title]) -> Stocks {
+  proved require are_titles(titles, asks, stored)
+  claim if succeeds { result.are_from(stored) }
+
   var volumes = List<(Size, VolumeNumber, Span)>()
   for at, title in titles {
+    invariant every volume in volumes {
+      stored.records_of(volume.0) returns span and span == volume.2
+    }
+
     if title.index is some(index) { volumes.push((index, asks[at].number, title.recorded)) }
   }
 
   volumes.sort_by_int(volume => volume.0)
   var stocks = Stocks {}
   for (index, number, recorded) in volumes {
+    invariant stocks.are_from(stored)
+
     _ = stocks.position_of(stored, index, recorded, number)
   }
 
@@ -195,6 +220,7 @@ fn Stocks.load(stored: Register, asks: [Ask], titles: [Title]) -> Stocks {
 }
 
 fn Batch.add(edit self, ask: Ask, title: Title) {
+  proved require title.is_for(ask.title, @stored)
   claim identical(@stored, old @stored)
   claim if succeeds { @asks == old @asks + [ask] }
 
@@ -205,6 +231,7 @@ fn Batch.add(edit self, ask: Ask, title: Title) {
 }
 
 fn Batch.look_up(edit self, ask: Ask, title: Title) -> (Lookup, Request) {
+  proved require title.is_for(ask.title, @stored)
   claim identical(@stored, old @stored), @asks == old @asks
   claim if succeeds { is_lookup(result.0, result.1, ask, @stored, @stocks) }
 

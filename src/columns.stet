@@ -284,6 +284,7 @@ pub inline fn search_near(
   end: Size,
   is_before: fn(Size) -> Bool fails Damaged,
 ) -> Size {
+  claim terminates
   claim if succeeds and start <= end {
     start <= result <= end
       and (result == start or is_before(result - 1) returns true)

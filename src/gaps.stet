@@ -17,16 +17,19 @@ pub type Finder {
   copies: List<u8?>,  // For each set that has been rebuilt so far, how many of its owners count.
 }
   claim @copies.size == @stored.sets.rows().parents.size
-  claim every set, known in @copies { known is none or known == @count_in(set) }
+  claim every set, known in @copies {
+    if known is some(copies) {
+      known_owners(@stored, set) is some(listed) and copies == count_copies(listed, @library)
+    }
+  }
 
-// How many of a set's owners count. It's only for claims, and gives none if the set is damaged.
-fn Finder.count_in(self, set: Size) -> u8? {
-  count_copies(@stored, @library, set) catch _ { none }
+// This is only for claims. It gives none if the set is damaged.
+fn known_owners(stored: Register, set: Size) -> List<Library>? {
+  stored.sets.owners(set) catch _ { none }
 }
 
 // Counts no further than 255, which keeps the cache small.
-fn count_copies(stored: Register, library: Library?, set: Size) -> u8 {
-  listed = stored.sets.owners(set)
+fn count_copies(listed: [Library], library: Library?) -> u8 {
   if library is some(own) { u8(listed.has(own)) } else { u8(min(listed.size, 255)) }
 }
 
@@ -125,17 +128,41 @@ fn Finder.holds(edit self, title: Span, entry: Entry) -> Bool {
   claim if @stored.holders(title, entry) succeeds { succeeds }
 
   if entry.set >= @copies.size { fail Damaged {} }
-  copies = @copies[entry.set] else count_copies(@stored, @library, entry.set)
+  copies = @copies[entry.set] else count_copies(@stored.sets.owners(entry.set), @library)
   @copies[entry.set] = copies
   if copies == 0 { return false }
 
   // The records only have to be read if there are enough of them to have taken every copy.
-  if copies > @stored.records.of_volume(title, entry.number).size() { return true }
+  if copies > @stored.records.of_volume(title, entry.number).size() {
+    proof one_is_left(@stored, @library, title, entry)
+    return true
+  }
+
   if @library is some(library) {
     return not @stored.withdrawers(title, entry.number).has(library)
   }
 
   not @stored.holders(title, entry).is_empty()
+}
+
+proof fn one_is_left(stored: Register, library: Library?, title: Span, entry: Entry) {
+  require known_owners(stored, entry.set) is some(listed)
+    and stored.records.of_volume(title, entry.number) returns volume
+    and count_copies(listed, library) > max(volume.size(), 0)
+  claim if library is some(own) {
+    stored.is_holder(title, entry, own)
+  } else {
+    any owner: Library { stored.is_holder(title, entry, owner) }
+  }
+
+  if known_owners(stored, entry.set) is some(listed) and library is none {
+    gone = stored.withdrawn_by(title, entry.number)
+    if every owner in listed { gone.has(some(owner)) } {
+      pigeonhole(listed, owner => some(owner), gone)
+    }
+
+    prove any owner in listed { stored.is_holder(title, entry, owner) }
+  }
 }
 
 // Returns the volumes from `first` to `last` that aren't in `held`.

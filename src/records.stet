@@ -83,6 +83,12 @@ pub spec fn are_in_order(all: [Record]) -> Bool {
   every j in 0..all.size, i in 0..j { all[i] <= all[j] }
 }
 
+pub spec fn is_in(all: [Record], title: [u8], number: Int, library: [u8]) -> Bool {
+  any record in all {
+    record.title == title and record.number == number and record.library == library
+  }
+}
+
 // Whether the table has just these records, and they can be searched.
 pub spec fn RecordTable.stores(self, all: [Record]) -> Bool {
   @contents() is some(found) and found == all and are_in_order(all)

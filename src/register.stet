@@ -19,7 +19,7 @@ import ./holdings { Holdings, Volume, is_named }
 import ./names { Names }
 import ./owners { Library, is_rising }
 import ./promises { Promises }
-import ./records { Record, RecordTable, Span }
+import ./records { Record, RecordTable, Span, is_in }
 import ./set_table { SetTable }
 import ./tree { Node }
 import ./volume_table { Entry, VolumeTable }
@@ -38,6 +38,8 @@ pub type Register {
   pub readonly records: RecordTable,
   listing: [u8],  // The bytes of all but the records, which only a build changes.
 }
+  claim read_listing(@listing) returns parts
+    and identical(parts, (@libraries, @titles, @sets, @volumes))
 
 // ## What the bytes mean
 
@@ -92,11 +94,36 @@ spec fn is_entry_for(
     and sets.stores(entry.set, list, sets.depth_limit)
 }
 
+pub spec fn are_libraries(known: [[u8]]) -> Bool {
+  names.are_in_order(known) and known.size <= Library.max_value()
+}
+
+// Whether the two registers differ at most in their records.
+pub spec fn Register.has_listing_of(self, other: Register) -> Bool {
+  identical(
+    (@libraries, @titles, @sets, @volumes),
+    (other.libraries, other.titles, other.sets, other.volumes),
+  )
+}
+
+// For each of a volume's records, its library, if that's in the register.
+pub spec fn Register.withdrawn_by(self, title: Span, number: VolumeNumber) -> List<Library?> {
+  if @records.of_volume(title, number) returns volume {
+    range_list(volume.start, volume.end).map(index => @library_of_record(index))
+  } else {
+    []
+  }
+}
+
+// This is only for claims. A damaged record gives none here, but `withdrawers` fails on it.
+fn Register.library_of_record(self, index: Size) -> Library? {
+  @find_library(@records.library_at(index)) catch _ { none }
+}
+
 // Whether the holdings list this library for a volume, and it hasn't withdrawn its copy.
 pub spec fn Register.is_holder(self, title: Span, entry: Entry, library: Library) -> Bool {
   @sets.rows().is_owner(entry.set, library)
-    and @withdrawers(title, entry.number) returns gone
-    and not gone.has(library)
+    and not @withdrawn_by(title, entry.number).has(some(library))
 }
 
 spec fn has_checksum(file: [u8]) -> Bool {
@@ -114,6 +141,13 @@ spec data Parts {
   volumes: volume_table.Rows,
 }
 
+// A file's records, and the bytes between them and the checksum.
+spec fn split(file: [u8]) -> (List<Record>, [u8])? {
+  if not has_checksum(file) { return none }
+  body = file[signature.size..file.size - 4]
+  if file.starts_with(signature) { some(([], body)) } else { records.parse(body) }
+}
+
 spec fn parse(body: [u8]) -> Parts? {
   (libraries, after_libraries) = try names.parse(body)
   (titles, after_titles) = try names.parse(after_libraries)
@@ -127,6 +161,7 @@ spec fn parse(body: [u8]) -> Parts? {
 pub fn encode(holdings: Holdings, promises: Promises, nodes: [Node], depth_limit: u32) -> List<u8> {
   proved require tree.spans(nodes, holdings.sets.lists().size, depth_limit)
   claim open(result).holds(holdings, promises), open(result).sets.depth_limit == depth_limit
+  claim open(result).records.stores([])
 
   sets = set_table.lay_out(holdings.sets, nodes, depth_limit)
   volumes = lay_out_volumes(holdings, promises, sets)
@@ -181,6 +216,9 @@ fn lay_out_volumes(
 
 // Returns the file for this register with these records in place of its own.
 pub fn Register.with_records(self, sorted: [Record]) -> List<u8> {
+  proved require records.are_in_order(sorted)
+  claim open(result).has_listing_of(self), open(result).records.stores(sorted)
+
   var out = List<u8>()
   if sorted.is_empty() {
     out.extend(signature)
@@ -189,8 +227,13 @@ pub fn Register.with_records(self, sorted: [Record]) -> List<u8> {
     records.put(edit out, sorted)
   }
 
+  spec listing_at = out.size
   out.extend(@listing)
+  spec checked = out
   out.put_le32(crc.crc32c(0, out))
+  prove out[..out.size - 4] == checked, checked[listing_at..] == @listing, has_checksum(out)
+  prove sorted.is_empty() or records.is_between(checked, signature.size, listing_at, sorted)
+  prove split(out) is some((found, listing)) and found == sorted and listing == @listing
   out
 }
 
@@ -206,14 +249,10 @@ pub fn open(file: [u8]) -> Register {
   claim never panics
   claim terminates
   claim if succeeds { has_checksum(file) }
-  claim if has_checksum(file)
-      and file.starts_with(signature)
-      and parse(file[signature.size..file.size - 4]) is some(parts) {
+  claim if split(file) is some((recorded, listing)) and read_listing(listing) returns parts {
     succeeds
-      and result.libraries.contents() == parts.libraries
-      and result.titles.contents() == parts.titles
-      and result.sets.rows() == parts.sets
-      and result.volumes.rows() == parts.volumes
+      and result.records.contents() == recorded
+      and identical(parts, (result.libraries, result.titles, result.sets, result.volumes))
   }
 
   if not has_signature(file) { fail NotARegister {} }
@@ -221,17 +260,25 @@ pub fn open(file: [u8]) -> Register {
   if end < signature.size or file.le32(end) != crc.crc32c(0, file[..end]) { fail Damaged {} }
 
   var input = cursor.new(file[signature.size..end])
-  register = Register {
-    records: if file.starts_with(signature) { records.empty() } else { records.next(edit input) },
-    listing: input.rest,
-    libraries: names.next(edit input),
-    titles: names.next(edit input),
-    sets: set_table.next(edit input),
-    volumes: volume_table.next(edit input),
+  recorded = if file.starts_with(signature) { records.empty() } else { records.next(edit input) }
+  (libraries, titles, sets, volumes) = read_listing(input.rest)
+  Register { libraries, titles, sets, volumes, records: recorded, listing: input.rest }
+}
+
+fn read_listing(listing: [u8]) -> (Names, Names, SetTable, VolumeTable) {
+  claim if parse(listing) is some(parts) {
+    succeeds
+      and result.0.contents() == parts.libraries
+      and result.1.contents() == parts.titles
+      and result.2.rows() == parts.sets
+      and result.3.rows() == parts.volumes
   }
 
+  var input = cursor.new(listing)
+  (libraries, titles) = (names.next(edit input), names.next(edit input))
+  (sets, volumes) = (set_table.next(edit input), volume_table.next(edit input))
   if not input.is_at_end() { fail Damaged {} }
-  register
+  (libraries, titles, sets, volumes)
 }
 
 pub fn Register.find_library(self, name: [u8]) -> Library? {
@@ -248,17 +295,59 @@ pub fn Register.records_of(self, title: Size) -> Span { @records.of_title(@title
 
 // Returns the register's libraries that have withdrawn a volume of the title with this span.
 pub fn Register.withdrawers(self, title: Span, number: VolumeNumber) -> List<Library> {
+  claim if succeeds { @records.of_volume(title, number) succeeds }
+  claim if succeeds {
+    every library: Library {
+      result.has(library) == @withdrawn_by(title, number).has(some(library))
+    }
+  }
+
+  claim if @libraries.contents() is some(known) and @records.contents() is some(all) {
+    every name: List<u8> {
+      if are_libraries(known) and records.are_in_order(all) and title.is_title(all, name) {
+        succeeds and every library: Library {
+          result.has(library) == (library < known.size and is_in(all, name, number, known[library]))
+        }
+      }
+    }
+  }
+
   var found = List<Library>()
   volume = @records.of_volume(title, number)
   for index in volume.start..volume.end {
+    invariant every library: Library {
+      found.has(library) == any i in volume.start..index { @library_of_record(i) == library }
+    }
+
+    invariant if @libraries.contents() is some(known) and @records.contents() is some(all) {
+      if are_libraries(known) and volume.end <= all.size {
+        every library: Library {
+          found.has(library)
+            == (library < known.size and any i in volume.start..index {
+              i < all.size and all[i].library == known[library]
+            })
+        }
+      }
+    }
+
     if @find_library(@records.library_at(index)) is some(library) { found.push(library) }
   }
 
+  spec gone = @withdrawn_by(title, number)
+  prove gone.size == max(volume.size(), 0)
+  prove every i in volume.start..volume.end { gone[i - volume.start] == @library_of_record(i) }
   found
 }
 
 // Returns the libraries that still hold a volume of the title with this span.
 pub fn Register.holders(self, title: Span, entry: Entry) -> List<Library> {
+  claim succeeds
+    == (@withdrawers(title, entry.number) succeeds and @sets.owners(entry.set) succeeds)
+  claim if succeeds {
+    is_rising(result)
+      and every library: Library { result.has(library) == @is_holder(title, entry, library) }
+  }
+
   gone = @withdrawers(title, entry.number)
   var holders = @sets.owners(entry.set)
   if not gone.is_empty() { holders.retain(owner => not gone.has(owner)) }
@@ -334,6 +423,65 @@ pub proof fn every_volume_reads_back(
       }
     }
   }
+}
+
+// A copy is counted just if the holdings list it and it has no record.
+pub proof fn recorded_copies_are_left_out(
+  stored: Register,
+  holdings: Holdings,
+  promises: Promises,
+  all: [Record],
+  title: List<u8>,
+  number: VolumeNumber,
+) {
+  require stored.holds(holdings, promises), stored.records.stores(all)
+  claim if stored.titles.find(title) is some(index) {
+    held = stored.stock(index, stored.records_of(index), number)
+    (held is not none) == holdings.has_volume(title, number)
+      and if held is some(stock) {
+        promises.is_minimum(index, number, stock.minimum) and every name: List<u8> {
+          is_named(name, stock.owners, holdings.libraries)
+            == (holdings.has_copy(title, number, name) and not is_in(all, title, number, name))
+        }
+      } else {
+        true
+      }
+  }
+
+  every_volume_reads_back(stored, holdings, promises, title, number)
+  if stored.titles.find(title) is some(index) {
+    stock_is_what_is_left(stored, holdings.libraries, all, index, title, number)
+  }
+}
+
+// A volume's stock is the listed one, less the libraries that have a record for it.
+pub proof fn stock_is_what_is_left(
+  stored: Register,
+  known: [[u8]],
+  all: [Record],
+  index: Size,
+  title: List<u8>,
+  number: VolumeNumber,
+) {
+  require stored.libraries.contents() is some(found) and found == known, are_libraries(known)
+  require stored.records.stores(all), stored.titles.at(index) returns name and name == title
+  claim stored.stock(index, stored.records_of(index), number) succeeds
+    == stored.listed(index, number) succeeds
+  claim if stored.listed(index, number) returns before {
+    after = stored.stock(index, stored.records_of(index), number)
+    (after is none) == (before is none)
+      and if before is some(listed) and after is some(left) {
+        left.minimum == listed.minimum and every library: Library {
+          left.owners.has(library)
+            == (listed.owners.has(library)
+              and not (library < known.size and is_in(all, title, number, known[library])))
+        }
+      } else {
+        true
+      }
+  }
+
+  prove stored.records_of(index).is_title(all, title)
 }
 
 // Listing a title gives its volumes in order, each with exactly its owners.
