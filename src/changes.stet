@@ -12,11 +12,32 @@ fn record_for(ask: Ask) -> Record {
   Record { title: ask.title.bytes, number: ask.number, library: ask.library.bytes }
 }
 
+// Whether one of the first `count` lines names this copy, and has this outcome.
+pub spec fn is_answered(
+  asks: [Ask],
+  outcomes: [Outcome],
+  count: Int,
+  outcome: Outcome,
+  record: Record,
+) -> Bool {
+  any i in 0..min(count, min(asks.size, outcomes.size)) {
+    outcomes[i] == outcome and record_for(asks[i]) == record
+  }
+}
+
 // Names that pending records have and a new build lacks, each once and in order.
 pub data LostNames { titles: List<Text>, libraries: List<Text> }
 
 // Returns a new build with the records of the file that it replaces, which may be empty.
 pub fn rebuild(replaced: [u8], built: [u8], members: Set<List<u8>>?) -> List<u8> {
+  claim if succeeds and replaced.is_empty() { result == built }
+
+  // Any other file has to be a sound register, and not one of its records is lost.
+  claim if succeeds and not replaced.is_empty() {
+    register.open(result).has_listing_of(register.open(built))
+      and register.open(result).records.stores(register.open(replaced).records.list())
+  }
+
   if replaced.is_empty() { return copy built }
 
   (before, after) = (register.open(replaced), register.open(built))
@@ -51,9 +72,32 @@ fn refuse_lost_names(
 fn in_order(names: Set<[u8]>) -> List<Text> { names.keys().sorted().map(name => name.utf8_lossy()) }
 
 pub fn withdraw(stored: Register, asks: [Ask]) -> Change {
+  claim if succeeds {
+    batch.are_fair(stored, asks, result.outcomes) and batch.are_safe(stored, asks, result.outcomes)
+  }
+
+  // The new file has the old records and the approved lines, and nothing else has changed.
+  claim if succeeds {
+    (before, saved) = (stored.records.list(), register.open(result.file))
+    saved.has_listing_of(stored)
+      and saved.records.contents() is some(after)
+      and records.are_in_order(after)
+      and every record: Record {
+        after.has(record)
+          == (before.has(record)
+            or is_answered(asks, result.outcomes, asks.size, :approved, record))
+      }
+  }
+
   outcomes = batch.decide(stored, asks)
   var recorded = stored.records.list()
+  spec before = recorded
   for at, ask in asks {
+    invariant every record: Record {
+      recorded.has(record)
+        == (before.has(record) or is_answered(asks, outcomes, at, :approved, record))
+    }
+
     if outcomes[at] is :approved { recorded.push(record_for(ask)) }
   }
 
@@ -62,9 +106,44 @@ pub fn withdraw(stored: Register, asks: [Ask]) -> Change {
 }
 
 pub fn cancel(stored: Register, asks: [Ask]) -> Change {
+  // A line is cancelled just if it has a record that no earlier line has cancelled.
+  claim if succeeds {
+    before = stored.records.list()
+    result.outcomes.size == asks.size and every at, ask in asks {
+      is_there = before.has(record_for(ask))
+        and not is_answered(asks, result.outcomes, at, :cancelled, record_for(ask))
+      result.outcomes[at] == if is_there { Outcome.cancelled } else { Outcome.not_recorded }
+    }
+  }
+
+  // The new file has lost just the cancelled records, and nothing else has changed.
+  claim if succeeds {
+    (before, saved) = (stored.records.list(), register.open(result.file))
+    saved.has_listing_of(stored)
+      and saved.records.contents() is some(after)
+      and records.are_in_order(after)
+      and every record: Record {
+        after.has(record)
+          == (before.has(record)
+            and not is_answered(asks, result.outcomes, asks.size, :cancelled, record))
+      }
+  }
+
   var recorded = stored.records.list(), outcomes = List<Outcome>()
   var left = Set.of(recorded)
-  for ask in asks {
+  for at, ask in asks {
+    invariant outcomes.size == at
+    invariant every record: Record {
+      left.has(record)
+        == (recorded.has(record) and not is_answered(asks, outcomes, at, :cancelled, record))
+    }
+
+    invariant every i in 0..at {
+      is_there = recorded.has(record_for(asks[i]))
+        and not is_answered(asks, outcomes, i, :cancelled, record_for(asks[i]))
+      outcomes[i] == if is_there { Outcome.cancelled } else { Outcome.not_recorded }
+    }
+
     outcomes.push(if left.swap_remove(record_for(ask)) { :cancelled } else { :not_recorded })
   }
 
