@@ -4,7 +4,7 @@ part proofs/batch
 
 import ./fields { VolumeNumber }
 import ./owners { Library, is_rising }
-import ./records { Span }
+import ./records { Record, Span, is_in }
 import ./register { Register }
 import ./requests { Ask, Outcome }
 import ./withdrawals { Decision, Request, Stock }
@@ -98,6 +98,10 @@ fn stock_at(stored: Register, title: Size, number: VolumeNumber) -> Stock? {
 }
 
 fn is_recorded(stored: Register, ask: Ask) -> Bool {
+  claim if stored.records.contents() is some(all) and records.are_in_order(all) {
+    result == is_in(all, ask.title.bytes, ask.number, ask.library.bytes)
+  }
+
   has_record(stored, stored.records.of_title(ask.title), ask) catch _ { false }
 }
 
@@ -155,6 +159,16 @@ pub spec fn are_safe(stored: Register, asks: [Ask], outcomes: [Outcome]) -> Bool
       stock.owners.count(
         owner => not is_given_up(stored, asks, outcomes, outcomes.size, title, number, owner)
       ) >= min(stock.minimum, stock.owners.size)
+    }
+  }
+}
+
+// Whether no volume has gone below its minimum, or further below it, between the two registers.
+pub spec fn keeps_minimums(before: Register, after: Register) -> Bool {
+  every title: Text, number: VolumeNumber {
+    if stock_of(before, title, number) is some(was)
+        and stock_of(after, title, number) is some(now) {
+      now.minimum == was.minimum and now.owners.size >= min(was.minimum, was.owners.size)
     }
   }
 }

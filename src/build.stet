@@ -12,6 +12,8 @@ pub fn build(holdings: Holdings, promises: Promises, depth_limit: u32) -> List<u
   claim register.open(result).holds(holdings, promises)
   claim register.open(result).sets.depth_limit == depth_limit
 
+  claim register.open(result).is_sound(), register.open(result).records.stores([])
+
   claim reads_back(result, holdings, promises, depth_limit)
 
   nodes = tree.span(holdings.sets, similar.pairs(holdings), depth_limit)

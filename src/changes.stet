@@ -76,6 +76,12 @@ pub fn withdraw(stored: Register, asks: [Ask]) -> Change {
     batch.are_fair(stored, asks, result.outcomes) and batch.are_safe(stored, asks, result.outcomes)
   }
 
+  // However many runs there are, none takes a volume below its minimum.
+  claim if succeeds and stored.is_sound() {
+    saved = register.open(result.file)
+    saved.is_sound() and batch.keeps_minimums(stored, saved)
+  }
+
   // The new file has the old records and the approved lines, and nothing else has changed.
   claim if succeeds {
     (before, saved) = (stored.records.list(), register.open(result.file))
@@ -102,7 +108,12 @@ pub fn withdraw(stored: Register, asks: [Ask]) -> Change {
   }
 
   recorded.sort()
-  Change { file: stored.with_records(recorded), outcomes }
+  file = stored.with_records(recorded)
+  prove if stored.is_sound() { batch.keeps_minimums(stored, register.open(file)) } by {
+    batch.recording_is_safe(stored, register.open(file), before, recorded, asks, outcomes)
+  }
+
+  Change { file, outcomes }
 }
 
 pub fn cancel(stored: Register, asks: [Ask]) -> Change {

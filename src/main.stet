@@ -17,7 +17,22 @@ import ./requests { Ask, Outcome }
 import ./shortfalls
 import ./vetting { Vetting }
 
+// A file only changes by one of the two updates, each of which says what it saves, or by a direct
+// write. So a command that fails earlier leaves the register alone.
 claim never uses files except [files.read, io.save, io.update]
+claim never uses io.update except [save_build, change_records]
+claim never uses io.save except [save_build]
+
+// What a build saves is all that a finished build returned.
+claim before save_build(_, bytes, _) { last build.build returned file and bytes == file }
+claim before io.save(_, bytes) { last build.build returned file and bytes == file }
+
+// A direct write never goes to a file that had anything in it when the build last looked.
+claim before io.save(path, _) {
+  last io.stat(seen) returned found
+    and seen == path
+    and if found is some(stat) and stat.kind is :file { stat.size <= 0 }
+}
 
 // Keeps a compact register of which libraries hold which journal volumes.
 data Options { command: Command }
@@ -219,6 +234,13 @@ fn build_register(inputs: [cli.FileOrDash], options: BuildOptions) {
 fn save_build(out: cli.File, built: [u8], members: Set<List<u8>>?) {
   var warnings = List<Text>()
   io.update(out.path(), contents => {
+    claim if succeeds {
+      last changes.rebuild(replaced, fresh, _) returned rebuilt
+        and replaced == (contents else [])
+        and fresh == built
+        and result == rebuilt
+    }
+
     file = changes.rebuild(contents else [], built, members)
     warnings = shortfalls.warnings(register.open(file))
     file
@@ -341,18 +363,48 @@ fn check(stored: Register, file: cli.File?) -> u8 {
   answer(asks, batch.decide(stored, asks))
 }
 
+type Action = withdraw | cancel
+
+fn apply(action: Action, file: cli.File, bytes: [u8], asks: [Ask]) -> Change {
+  claim if succeeds {
+    stored = register.open(bytes)
+    result
+      == if action is :withdraw {
+        changes.withdraw(stored, asks)
+      } else {
+        changes.cancel(stored, asks)
+      }
+  }
+
+  with_opened(file, bytes, stored => match action {
+    :withdraw => changes.withdraw(stored, asks)
+    :cancel => changes.cancel(stored, asks)
+  })
+}
+
 // Other runs wait from before the register is read until it's saved. So the requests are read
 // first, in case they're slow to come, and nothing is printed until afterward.
-fn change_records(
-  file: cli.File,
-  asked: cli.File?,
-  change: fn(Register, [Ask]) -> Change fails Damaged,
-) -> u8 {
+fn change_records(file: cli.File, asked: cli.File?, action: Action) -> u8 {
+  // Nothing is printed unless the save has succeeded, and then it's the outcomes that were saved.
+  claim never uses Stdout except [answer]
+  claim answer.calls.size <= 1
+  claim before answer(asks, outcomes) {
+    io.update returned _
+      and last apply(done, _, _, lines) returned change
+      and done == action
+      and lines == asks
+      and outcomes == change.outcomes
+  }
+
   asks = read_requests(asked)
   var outcomes = List<Outcome>(), seen: io.Stat? = none
   io.update(file.path(), contents => {
+    claim if succeeds {
+      last apply(_, _, read, _) returned change and contents == read and result == change.file
+    }
+
     bytes = contents else fail io.error(file.path(), :missing)
-    changed = with_opened(file, bytes, stored => change(stored, asks))
+    changed = apply(action, file, bytes, asks)
     outcomes = take changed.outcomes
     seen = io.stat(file.path())
     take changed.file
@@ -379,6 +431,8 @@ fn answer(asks: [Ask], outcomes: [Outcome]) -> u8 {
 
 fn run(command: Command) -> u8 {
   claim io.save.calls.size <= if command is :build(_, _) { 1 } else { 0 }
+  claim io.update.calls.size
+    <= if command is :build(_, _) | :withdraw(_, _) | :cancel(_, _) { 1 } else { 0 }
 
   match command {
     :build(inputs, options) => {
@@ -388,9 +442,9 @@ fn run(command: Command) -> u8 {
     :who(file, title, volume) => consult(file, stored => who(stored, title, volume))
     :gaps(file, options) => consult(file, stored => list_gaps(stored, options))
     :check(file, asked) => consult(file, stored => check(stored, asked.file()))
-    :withdraw(file, asked) => change_records(file, asked.file(), changes.withdraw)
+    :withdraw(file, asked) => change_records(file, asked.file(), :withdraw)
     :withdrawals(file, options) => consult(file, stored => list_records(stored, options))
-    :cancel(file, asked) => change_records(file, asked.file(), changes.cancel)
+    :cancel(file, asked) => change_records(file, asked.file(), :cancel)
     :stats(file) => consult(file, stored => {
       io.with_stdout(print => print(reports.stats(stored)))
       0

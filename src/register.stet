@@ -98,6 +98,14 @@ pub spec fn are_libraries(known: [[u8]]) -> Bool {
   names.are_in_order(known) and known.size <= Library.max_value()
 }
 
+// Whether the libraries and the records are whole and in order, as in every file that's saved.
+pub spec fn Register.is_sound(self) -> Bool {
+  @libraries.contents() is some(known)
+    and are_libraries(known)
+    and @records.contents() is some(all)
+    and records.are_in_order(all)
+}
+
 // Whether the two registers differ at most in their records.
 pub spec fn Register.has_listing_of(self, other: Register) -> Bool {
   identical(

@@ -1,8 +1,10 @@
 import crc
 import ./batch
+import ./changes
 import ./columns
 import ./requests { Ask }
 import ./samples { register_of, with_records }
+import ./shortfalls
 
 fn ask_everything(file: [u8]) {
   stored = register.open(file)
@@ -12,7 +14,12 @@ fn ask_everything(file: [u8]) {
     _ = list_gaps(stored, 0, stored.titles.size(), library, _ => {}) catch _ {}
   }
 
-  _ = batch.decide(stored, [Ask { title: "Cell", number: 3, library: "B" }])
+  asks = [Ask { title: "Cell", number: 3, library: "B" }]
+  _ = changes.cancel(stored, asks) catch _ {}
+  _ = changes.withdraw(stored, asks) catch _ {}
+  _ = changes.rebuild(file, file, none) catch _ {}
+  _ = shortfalls.warnings(stored) catch _ {}
+  _ = batch.decide(stored, asks)
   if stored.volumes.find(0, 3) is some(entry) { _ = holders(stored, 0, entry) }
 }
 

@@ -86,3 +86,69 @@ proof fn minimum_is_kept(
     }
   }
 }
+
+// Recording safe approvals leaves each volume its minimum, as the next run will count it.
+pub proof fn recording_is_safe(
+  before: Register,
+  after: Register,
+  earlier: [Record],
+  all: [Record],
+  asks: [Ask],
+  outcomes: [Outcome],
+) {
+  require before.is_sound(), after.has_listing_of(before)
+  require before.records.stores(earlier), after.records.stores(all)
+  require outcomes.size == asks.size, are_safe(before, asks, outcomes)
+  require every record in all { earlier.has(record) or is_approved(record, asks, outcomes) }
+  claim keeps_minimums(before, after)
+
+  prove every title: Text, number: VolumeNumber {
+    if stock_of(before, title, number) is some(was)
+        and stock_of(after, title, number) is some(now) {
+      now.minimum == was.minimum and now.owners.size >= min(was.minimum, was.owners.size)
+    }
+  } by {
+    if stock_of(before, title, number) is some(was)
+        and stock_of(after, title, number) is some(now)
+        and title_of(before, title) is some(index)
+        and before.libraries.contents() is some(known) {
+      prove title_of(after, title) == index
+      register.stock_is_what_is_left(before, known, earlier, index, title.bytes, number)
+      register.stock_is_what_is_left(after, known, all, index, title.bytes, number)
+      prove before.listed(index, number) returns listed
+        and after.listed(index, number) returns same
+        and listed == same
+      prove now.minimum == was.minimum
+      prove every owner in was.owners {
+        now.owners.has(owner)
+          or is_given_up(before, asks, outcomes, outcomes.size, title, number, owner)
+      } by {
+        if not now.owners.has(owner) {
+          prove owner < known.size and is_in(all, title.bytes, number, known[owner])
+          prove not is_in(earlier, title.bytes, number, known[owner])
+          prove any i in 0..asks.size {
+            outcomes[i] is :approved
+              and asks[i].title == title
+              and asks[i].number == number
+              and asks[i].library.bytes == known[owner]
+          }
+        }
+      }
+
+      left = was.owners.filter(
+        owner => not is_given_up(before, asks, outcomes, outcomes.size, title, number, owner)
+      )
+      prove left.size >= min(was.minimum, was.owners.size)
+      pigeonhole(left, owner => owner, now.owners)
+    }
+  }
+}
+
+pub spec fn is_approved(record: Record, asks: [Ask], outcomes: [Outcome]) -> Bool {
+  any i in 0..min(asks.size, outcomes.size) {
+    outcomes[i] is :approved
+      and asks[i].title.bytes == record.title
+      and asks[i].number == record.number
+      and asks[i].library.bytes == record.library
+  }
+}
