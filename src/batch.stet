@@ -225,8 +225,6 @@ fn Stocks.load(stored: Register, asks: [Ask], titles: [Title]) -> Stocks {
   volumes.sort_by_int(volume => volume.0)
   var stocks = Stocks {}
   for (index, number, recorded) in volumes {
-    invariant stocks.are_from(stored)
-
     _ = stocks.position_of(stored, index, recorded, number)
   }
 

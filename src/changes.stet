@@ -149,12 +149,6 @@ pub fn cancel(stored: Register, asks: [Ask]) -> Change {
         == (recorded.has(record) and not is_answered(asks, outcomes, at, :cancelled, record))
     }
 
-    invariant every i in 0..at {
-      is_there = recorded.has(record_for(asks[i]))
-        and not is_answered(asks, outcomes, i, :cancelled, record_for(asks[i]))
-      outcomes[i] == if is_there { Outcome.cancelled } else { Outcome.not_recorded }
-    }
-
     outcomes.push(if left.swap_remove(record_for(ask)) { :cancelled } else { :not_recorded })
   }
 

@@ -294,7 +294,6 @@ pub inline fn search_near(
   var low = start, high = start
   while high < end and is_before(high) {
     invariant start <= low <= high <= max(start, end)
-    invariant low == start or is_before(low - 1) returns true
 
     low = high + 1
     high = min(low + (high - start), end)

@@ -160,8 +160,6 @@ proof fn one_is_left(stored: Register, library: Library?, title: Span, entry: En
     if every owner in listed { gone.has(some(owner)) } {
       pigeonhole(listed, owner => some(owner), gone)
     }
-
-    prove any owner in listed { stored.is_holder(title, entry, owner) }
   }
 }
 

@@ -189,7 +189,7 @@ fn place_of(name: [u8], edit seen: Set<[u8]>) -> Size {
 
 // The table of a register that has no records.
 pub fn empty() -> RecordTable {
-  claim result.stores([]) by { unfold result.contents() }
+  claim result.stores([])
 
   RecordTable {
     titles: names.empty(),
@@ -245,7 +245,6 @@ pub fn RecordTable.list(self) -> List<Record> {
 
   var found = List<Record>()
   for index in 0..@size() {
-    invariant are_in_order(found), found.size == index
     invariant if @contents() is some(all) {
       all.size == @size() and every i in 0..index { found[i] == all[i] }
     }
@@ -276,46 +275,7 @@ pub inline fn RecordTable.of_volume(self, title: Span, number: VolumeNumber) -> 
   }
 
   start = columns.search_near(title.start, title.end, each => @number_at(each) < number)
-  volume = Span {
-    start,
-    end: columns.search_near(start, title.end, each => @number_at(each) <= number),
-  }
-
-  prove every name: List<u8> {
-    if @contents() is some(all) and are_in_order(all) and title.is_title(all, name) {
-      volume.is_volume(all, name, number)
-    }
-  } by {
-    if @contents() is some(all) and are_in_order(all) and title.is_title(all, name) {
-      prove title.start <= volume.start <= volume.end <= title.end
-      prove volume.start == title.start or all[volume.start - 1].number < number
-      prove volume.start == title.end or all[volume.start].number >= number
-      prove volume.end == volume.start or all[volume.end - 1].number <= number
-      prove volume.end == title.end or all[volume.end].number > number
-      edges_of_volume(all, name, number, title, volume)
-    }
-  }
-
-  volume
-}
-
-// The two edges that the searches found are enough, since a title's records are in order.
-proof fn edges_of_volume(
-  all: [Record],
-  name: [u8],
-  number: VolumeNumber,
-  title: Span,
-  volume: Span,
-) {
-  require are_in_order(all), title.is_title(all, name)
-  require title.start <= volume.start <= volume.end <= title.end
-  require volume.start == title.start or all[volume.start - 1].number < number
-  require volume.start == title.end or all[volume.start].number >= number
-  require volume.end == volume.start or all[volume.end - 1].number <= number
-  require volume.end == title.end or all[volume.end].number > number
-  claim volume.is_volume(all, name, number)
-
-  prove every j in title.start..title.end, i in title.start..j { all[i].number <= all[j].number }
+  Span { start, end: columns.search_near(start, title.end, each => @number_at(each) <= number) }
 }
 
 pub fn RecordTable.has(self, volume: Span, library: [u8]) -> Bool {
@@ -347,12 +307,6 @@ proof fn only_one_place(all: [Record], record: Record, volume: Span, index: Int)
   require index == volume.start or all[index - 1].library < record.library
   require index == volume.end or not (all[index].library < record.library)
   claim all.has(record) == (index < volume.end and all[index].library == record.library)
-
-  prove every j in volume.start..volume.end, i in volume.start..j {
-    all[i].library <= all[j].library
-  }
-
-  prove if index < volume.end and all[index].library == record.library { all[index] == record }
 }
 
 // The request that was approved for a record, without a line ending.

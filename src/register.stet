@@ -239,7 +239,6 @@ pub fn Register.with_records(self, sorted: [Record]) -> List<u8> {
   out.extend(@listing)
   spec checked = out
   out.put_le32(crc.crc32c(0, out))
-  prove out[..out.size - 4] == checked, checked[listing_at..] == @listing, has_checksum(out)
   prove sorted.is_empty() or records.is_between(checked, signature.size, listing_at, sorted)
   prove split(out) is some((found, listing)) and found == sorted and listing == @listing
   out

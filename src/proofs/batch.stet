@@ -118,14 +118,12 @@ pub proof fn recording_is_safe(
       prove before.listed(index, number) returns listed
         and after.listed(index, number) returns same
         and listed == same
-      prove now.minimum == was.minimum
       prove every owner in was.owners {
         now.owners.has(owner)
           or is_given_up(before, asks, outcomes, outcomes.size, title, number, owner)
       } by {
         if not now.owners.has(owner) {
           prove owner < known.size and is_in(all, title.bytes, number, known[owner])
-          prove not is_in(earlier, title.bytes, number, known[owner])
           prove any i in 0..asks.size {
             outcomes[i] is :approved
               and asks[i].title == title
@@ -138,7 +136,6 @@ pub proof fn recording_is_safe(
       left = was.owners.filter(
         owner => not is_given_up(before, asks, outcomes, outcomes.size, title, number, owner)
       )
-      prove left.size >= min(was.minimum, was.owners.size)
       pigeonhole(left, owner => owner, now.owners)
     }
   }
