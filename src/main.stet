@@ -89,7 +89,7 @@ fn read_requests(file: cli.File?) -> List<Ask> {
   each_line_of(
     io.reader_or_stdin(file?.path()),
     file?.text() else "standard input",
-    (line, _) => asks.push(requests.parse(line)),
+    (line, _) => requests.add_line(edit asks, line),
   )
 
   asks
@@ -395,6 +395,9 @@ fn change_records(file: cli.File, asked: cli.File?, action: Action) -> u8 {
       and lines == asks
       and outcomes == change.outcomes
   }
+
+  claim before answer(asks, _) { last read_requests(_) returned lines and asks == lines }
+  claim if succeeds { last answer returned exit_code and result == exit_code }
 
   asks = read_requests(asked)
   var outcomes = List<Outcome>(), seen: io.Stat? = none

@@ -17,6 +17,12 @@ pub type Outcome =
   | cancelled
   | not_recorded
 
+pub fn add_line(edit asks: List<Ask>, line: [u8]) {
+  claim if succeeds { asks == old asks + [parse(line)] }
+
+  asks.push(parse(line))
+}
+
 pub fn parse(line: [u8]) -> Ask {
   (title_field, volume_field, library_field) = fields.split(line, "title, volume and library")
   title = fields.name(title_field, "title")
