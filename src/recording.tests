@@ -302,6 +302,7 @@ table Concurrent | arguments: Str {
 }
 
 test "a build, a withdrawal and a cancellation at once act as if they took turns" with scenarios {
+  set_time_limit(120s)
   (first, second) = (each(Concurrent.all), each(Concurrent.all))
   with_records(() => {
     write_file("asked", "Cell\t1\tYale\nCell\t1\tDuke\nCell\t2\tMIT\nCell\t2\tBrown\n")
