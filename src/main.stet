@@ -52,11 +52,12 @@ type Command =
   | stats(register: cli.File)  // count what a register has
 
 data BuildOptions {
-  out: cli.File,        // where to save the register
-  minimum: u32,         // the copies to keep of every volume
-  promises: cli.File?,  // higher minimums, as lines of TITLE, VOLUMES and MINIMUM
-  members: cli.File?,   // the only libraries that may be owners, one on each line
-  depth: u32 = 8,       // the most links to follow to rebuild an owner list
+  out: cli.File,          // where to save the register
+  minimum: u32,           // the copies to keep of every volume that has no exception
+  promises: cli.File?,    // higher minimums, as lines of TITLE, VOLUMES and MINIMUM
+  exceptions: cli.File?,  // minimums to use in place of --minimum, in the same form as promises
+  members: cli.File?,     // the only libraries that may be owners, one on each line
+  depth: u32 = 8,         // the most links to follow to rebuild an owner list
 }
 
 data GapOptions {
@@ -149,6 +150,10 @@ fn refuse_other_roles(
   if options.promises is some(file) and is_same(file) {
     fail Problem { message: "{name}: the promises can't be holdings too" }
   }
+
+  if options.exceptions is some(file) and is_same(file) {
+    fail Problem { message: "{name}: the exceptions can't be holdings too" }
+  }
 }
 
 fn overwritten(name: Str) -> Problem {
@@ -203,6 +208,13 @@ fn build_register(inputs: [cli.FileOrDash], options: BuildOptions) {
     fail overwritten(file.text())
   }
 
+  if options.exceptions is some(file) {
+    if io.is_same_file(file.path(), options.out.path()) { fail overwritten(file.text()) }
+    if options.promises is some(other) and io.is_same_file(file.path(), other.path()) {
+      fail Problem { message: "{file.text()}: the exceptions can't be promises too" }
+    }
+  }
+
   var reader = holdings.Reader.new(read_members(options.members))
   for input in inputs {
     each_build_line(
@@ -223,6 +235,14 @@ fn build_register(inputs: [cli.FileOrDash], options: BuildOptions) {
       io.reader(file.path()),
       file.text(),
       (line, _) => promised.add_line(line, held.titles),
+    )
+  }
+
+  if options.exceptions is some(file) {
+    each_build_line(
+      io.reader(file.path()),
+      file.text(),
+      (line, _) => promised.add_exception(line, held.titles),
     )
   }
 

@@ -186,6 +186,7 @@ table Input | shown: Str       | line: Str {
   piped     | "standard input" | "Cell\t1\tDuke"
   second    | "second"         | "Cell\t2\t"
   promised  | "promised"       | "Cell\t1\t2"
+  excepted  | "excepted"       | "Cell\t2\t0"
 }
 
 test "a build goes ahead just if every input has a line that isn't blank" (
@@ -204,10 +205,8 @@ test "a build goes ahead just if every input has a line that isn't blank" (
     }
 
     before = read_file_bytes("reg")
-    built = run_command(
-      "build first - second --promises promised --members members --minimum 1 -o reg",
-      input: texts[Int(Input.piped)],
-    )
+    options = "--promises promised --exceptions excepted --members members --minimum 1"
+    built = run_command("build first - second {options} -o reg", input: texts[Int(Input.piped)])
 
     if Input.all.first_where(input => failed.has(input)) is some(empty) {
       expect built == refused("{empty.shown}: this input is empty")
@@ -243,6 +242,7 @@ test "an option that's given twice is refused, since one value would be ignored"
     write_file("later", "Nature Physics\t*\t3\n")
     for (command, option) in [
       ("build held --minimum 2 --promises promised --promises later -o reg", "--promises"),
+      ("build held --minimum 2 --exceptions promised --exceptions later -o reg", "--exceptions"),
       ("build held --minimum 2 --members one --members two -o reg", "--members"),
       ("build held --minimum 3 --minimum 1 -o reg", "--minimum"),
       ("gaps reg --title Cell --title 'Nature Physics'", "--title"),
@@ -343,7 +343,7 @@ test "a file that appears at the output while the input is read isn't replaced" 
   })
 }
 
-type Stored = north | south | west
+type Stored = north | south | east | west
 type Route = by_name | from_here | by_link
 
 data Named { file: Stored, route: Route }
@@ -360,17 +360,20 @@ test "a build goes ahead just if no file is in two roles, however it's named" (
   first: Named,
   second: Named,
   promised: Named,
+  excepted: Named?,
   out: Named?,
 ) with scenarios {
   held = [first.file, second.file]
+  inputs = [first.file, second.file, promised.file, excepted?.file else promised.file]
   are_apart = not held.has(promised.file)
-    and not (out is some(named) and (held.has(named.file) or named.file == promised.file))
+    and not (excepted is some(named) and (held.has(named.file) or named.file == promised.file))
+    and not (out is some(named) and inputs.has(named.file))
 
-  // With 2 as a member, this line makes sense as holdings and as a promise.
+  // With 2 as a member, this line makes sense as holdings, as a promise and as an exception.
   line = "Cell\t1\t2\n"
 
   // A file that isn't an input is empty, so that it can be the output.
-  contents = Stored.all.map(file => if held.has(file) or file == promised.file { line } else { "" })
+  contents = Stored.all.map(file => if inputs.has(file) { line } else { "" })
   scenarios.run(main, autostart: false, () => {
     for file in Stored.all {
       write_file("./{file.name}", contents[Int(file)])
@@ -380,7 +383,8 @@ test "a build goes ahead just if no file is in two roles, however it's named" (
     write_file("members", "2\n")
     options =
       "--minimum 1 --members members --promises {promised.path()} -o {out?.path() else "reg"}"
-    expect run_command("build {first.path()} {second.path()} {options}").exit_code
+    exceptions: Text = if excepted is some(named) { "--exceptions {named.path()}" } else { "" }
+    expect run_command("build {first.path()} {second.path()} {options} {exceptions}").exit_code
       == if are_apart { 0 } else { 2 }
     for file in Stored.all {
       expect (are_apart and out?.file == file) or read_file("./{file.name}") == contents[Int(file)]
@@ -427,6 +431,7 @@ test "any other mistake stops the reading, and is reported after the names" with
       ("gone", "gone: no such file or folder"),
       ("-", "standard input: this input is empty"),
       ("--promises promised", "promised:1: the holdings have no title \"Mind\""),
+      ("--exceptions promised", "promised:1: the holdings have no title \"Mind\""),
     ] {
       expect run_command("build held more {arguments} --minimum 1 -o reg")
         == refused_for([found, message])
@@ -557,6 +562,20 @@ test "a register that an earlier version saved still reads the same" with scenar
     expect run_command("who saved Cell 2").stdout.starts_with("4 copies, minimum 3\n")
     expect run_command("who saved Cell 6").stdout.starts_with("2 copies, minimum 2\n")
     expect run_command("stats saved").stdout.ends_with("depth\t3\ndepth limit\t8\n")
+  })
+}
+
+test "a build without exceptions saves the same bytes as before there were any" with scenarios {
+  with_register(() => {
+    write_saved(saved_register)
+    expect read_file_bytes("reg") == read_file_bytes("saved")
+
+    write_file("excepted", "Cell\t*\t0\n")
+    for option in ["--exceptions excepted", ""] {
+      expect run_command("build held --minimum 2 --promises promised {option} -o reg")
+        == CommandResult {}
+      expect (read_file_bytes("reg") == read_file_bytes("saved")) == option.is_empty()
+    }
   })
 }
 
