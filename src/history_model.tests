@@ -29,12 +29,16 @@ fn all_copies() -> List<Copy> {
   })))
 }
 
+// One volume of one title has a minimum of its own.
+data Exception { title: Journal, volume: Volume, minimum: Minimum }
+
 // An export lists every copy but these, so that most requests are for one that's held.
 data Export {
   lost: List<Copy>,
   lost_title: Journal?,
   lost_owner: Owner?,
   minimum: Minimum,
+  exception: Exception?,
   has_members: Bool,
 }
 
@@ -46,7 +50,20 @@ fn Export.copies(self) -> List<Copy> {
 type Step = build(Export) | withdraw(List<Copy>) | cancel(List<Copy>)
 type Steps = List<Step> where it.size <= 6
 
-data Model { listed: List<Copy>, minimum: Int, recorded: List<Copy> = [] }
+data Model {
+  listed: List<Copy>,
+  minimum: Int,
+  exception: Exception? = none,
+  recorded: List<Copy> = [],
+}
+
+fn Model.minimum_for(self, held: Copy) -> Int {
+  if @exception is some(own) and own.title == held.title and own.volume == held.volume {
+    return own.minimum
+  }
+
+  @minimum
+}
 
 fn Model.records(self) -> List<Copy> { all_copies().filter(each => @recorded.has(each)) }
 
@@ -69,6 +86,11 @@ fn Model.build(edit self, export: Export) -> CommandResult {
     return CommandResult { exit_code: 2, stderr: "lastcopies: held: this input is empty\n" }
   }
 
+  if export.exception is some(own) and not listed.any(each => each.title == own.title) {
+    stderr = "lastcopies: excepted:1: the holdings have no title \"{own.title.name}\"\n"
+    return CommandResult { exit_code: 2, stderr }
+  }
+
   var lost = List<Text>()
   for title in Journal.all {
     if @pending().any(each => each.title == title) and not listed.any(each => each.title == title) {
@@ -89,10 +111,14 @@ fn Model.build(edit self, export: Export) -> CommandResult {
     return CommandResult { exit_code: 2, stderr }
   }
 
-  (@listed, @minimum) = (listed, export.minimum)
-  short = @pending().filter(each => @holders(each.title, each.volume).size < @minimum)
-  warning = "lastcopies: below its minimum of {@minimum}, with this withdrawal pending:"
-  CommandResult { stderr: short.map(each => "{warning}\t{each.line()}\n").join("") }
+  (@listed, @minimum, @exception) = (listed, export.minimum, export.exception)
+  short = @pending().filter(each => @holders(each.title, each.volume).size < @minimum_for(each))
+  warnings = short.map(each => {
+    below = "below its minimum of {@minimum_for(each)}"
+    "lastcopies: {below}, with this withdrawal pending:\t{each.line()}\n"
+  })
+
+  CommandResult { stderr: warnings.join("") }
 }
 
 fn Model.refusal(self, asked: Copy, before: Model) -> Text? {
@@ -104,8 +130,8 @@ fn Model.refusal(self, asked: Copy, before: Model) -> Text? {
 
   if not @listed.has(asked) { return "the library doesn't hold it" }
   if @recorded.has(asked) { return "it was approved on an earlier line" }
-  if @holders(asked.title, asked.volume).size > @minimum { return none }
-  "it's needed for the minimum of {@minimum}"
+  if @holders(asked.title, asked.volume).size > @minimum_for(asked) { return none }
+  "it's needed for the minimum of {@minimum_for(asked)}"
 }
 
 fn answered(stdout: Str) -> CommandResult {
@@ -189,8 +215,13 @@ test "any series of changes gives exactly the model's output" (
       match step {
         :build(export) => {
           write_file("held", lines_of(export.copies()))
-          option = if export.has_members { "--members members" } else { "" }
-          expect run_command("build held --minimum {export.minimum} {option} -o reg")
+          var options: Text = if export.has_members { "--members members" } else { "" }
+          if export.exception is some(own) {
+            write_file("excepted", "{own.title.name}\t{own.volume.number}\t{own.minimum}\n")
+            options.add(" --exceptions excepted")
+          }
+
+          expect run_command("build held --minimum {export.minimum} {options} -o reg")
             == model.build(export)
         }
         :withdraw(copies) => {

@@ -18,15 +18,24 @@ fn owners_of(copies: [Copy], title: Journal, volume: Small) -> List<Owner> {
   Owner.all.filter(owner => copies.has(Copy { title, volume, owner }))
 }
 
-fn minimum_of(pledges: [Pledge], everywhere: Int, title: Journal, volume: Int) -> Int {
-  var minimum = everywhere
-  for pledge in pledges {
-    if pledge.title == title and pledge.first <= volume <= pledge.first + pledge.length {
-      minimum = max(minimum, pledge.minimum)
-    }
-  }
+data Rules { everywhere: Small, pledges: List<Pledge>, exceptions: List<Pledge> }
 
-  minimum
+fn highest(pledges: [Pledge], title: Journal, volume: Int) -> Small? {
+  pledges
+    .filter(each => each.title == title and each.first <= volume <= each.first + each.length)
+    .map(each => each.minimum)
+    .max()
+}
+
+fn Rules.minimum(self, title: Journal, volume: Int) -> Int {
+  max(highest(@exceptions, title, volume) else @everywhere, highest(@pledges, title, volume) else 0)
+}
+
+// Writes a file, and returns the option for it. An empty one would be refused, so it's left out.
+fn given(option: Str, pledges: [Pledge]) -> Text {
+  lines = pledges.map(p => "{p.title.name}\t{p.first}-{p.first + p.length}\t{p.minimum}\n")
+  write_file(option, lines.join(""))
+  if lines.is_empty() { "" } else { "--{option} {option}" }
 }
 
 fn expected_dump(copies: [Copy]) -> Text {
@@ -56,16 +65,11 @@ fn expected_gaps(copies: [Copy]) -> Text {
 }
 
 // Takes each copy off the shelf, and puts it back if too few are left.
-fn expected_approvals(
-  copies: [Copy],
-  pledges: [Pledge],
-  everywhere: Int,
-  asked: [Copy],
-) -> List<Bool> {
+fn expected_approvals(copies: [Copy], rules: Rules, asked: [Copy]) -> List<Bool> {
   var shelves = copy copies, approvals = List<Bool>()
   for request in asked {
     after = shelves.filter(each => each != request)
-    minimum = minimum_of(pledges, everywhere, request.title, request.volume)
+    minimum = rules.minimum(request.title, request.volume)
     is_safe =
       shelves.has(request) and owners_of(after, request.title, request.volume).size >= minimum
     if is_safe { shelves = after }
@@ -78,23 +82,21 @@ fn expected_approvals(
 test "the commands agree with the model" (
   copies: List<Copy>,
   any_pledges: List<Pledge>,
+  any_exceptions: List<Pledge>,
   everywhere: Small,
   depth: Small,
   first_asked: List<Copy>,
 ) with scenarios {
-  // A promise for an unknown title is refused, which main.tests covers.
+  // A promise or an exception for an unknown title is refused, which main.tests covers.
   pledges = any_pledges.filter(pledge => copies.any(each => each.title == pledge.title))
-  promised = pledges.map(p => "{p.title.name}\t{p.first}-{p.first + p.length}\t{p.minimum}\n")
+  exceptions = any_exceptions.filter(pledge => copies.any(each => each.title == pledge.title))
 
   // In the end every copy is asked for, so each volume is pushed down to its minimum.
   asked = first_asked + copies
   scenarios.run(main.main, autostart: false, () => {
     write_file("held", lines_of(copies))
-    write_file("promised", promised.join(""))
-
-    // An empty file is refused, so the promises are left out if there are none.
-    option = if pledges.is_empty() { "" } else { "--promises promised" }
-    built = run_command("build held {option} --minimum {everywhere} --depth {depth} -o reg")
+    options = "{given("promises", pledges)} {given("exceptions", exceptions)}"
+    built = run_command("build held {options} --minimum {everywhere} --depth {depth} -o reg")
     if copies.is_empty() {
       expect built
         == CommandResult { exit_code: 2, stderr: "lastcopies: held: this input is empty\n" }
@@ -110,7 +112,7 @@ test "the commands agree with the model" (
     }
 
     checked = run_command("check reg -", input: lines_of(asked))
-    approvals = expected_approvals(copies, pledges, everywhere, asked)
+    approvals = expected_approvals(copies, Rules { everywhere, pledges, exceptions }, asked)
     expect checked.stdout.lines().map(line => line.ends_with("\tapproved")) == approvals
     expect checked.exit_code == if approvals.has(false) { 1 } else { 0 }
   })

@@ -79,7 +79,12 @@ fn Ask.line(self) -> Text {
   @style.line([@title.text, "{@style.zeros}{@volume.number}", @owner.text])
 }
 
-data Consortium { listings: List<Listing>, pledges: List<Pledge>, everywhere: Small }
+data Consortium {
+  listings: List<Listing>,
+  pledges: List<Pledge>,
+  exceptions: List<Pledge>,
+  everywhere: Small,
+}
 
 // Returns none if the volume isn't listed.
 fn Consortium.owners(self, title: Journal, volume: Volume) -> List<Owner>? {
@@ -88,13 +93,16 @@ fn Consortium.owners(self, title: Journal, volume: Volume) -> List<Owner>? {
   Owner.all.filter(owner => own.any(each => each.owners.has(owner)))
 }
 
+fn Pledge.applies_to(self, title: Journal, volume: Volume) -> Bool {
+  (first, last) = @range()
+  @title == title and first <= volume.number <= last
+}
+
 fn Consortium.minimum(self, title: Journal, volume: Volume) -> Int {
-  var minimum = Int(@everywhere)
+  own = @exceptions.filter(each => each.applies_to(title, volume))
+  var minimum = Int(own.map(each => each.minimum).max() else @everywhere)
   for pledge in @pledges {
-    (first, last) = pledge.range()
-    if pledge.title == title and first <= volume.number <= last {
-      minimum = max(minimum, pledge.minimum)
-    }
+    if pledge.applies_to(title, volume) { minimum = max(minimum, pledge.minimum) }
   }
 
   minimum
@@ -187,13 +195,15 @@ type Listings = List<Listing> where it.size > 0
 test "untidy files give exactly the model's output" (
   listings: Listings,
   any_pledges: List<Pledge>,
+  any_exceptions: List<Pledge>,
   everywhere: Small,
   first_asks: List<Ask>,
   library: Owner,
 ) with scenarios {
-  // A promise for an unknown title is refused, which main.tests covers.
+  // A promise or an exception for an unknown title is refused, which main.tests covers.
   pledges = any_pledges.filter(pledge => listings.any(each => each.title == pledge.title))
-  model = Consortium { listings, pledges, everywhere }
+  exceptions = any_exceptions.filter(pledge => listings.any(each => each.title == pledge.title))
+  model = Consortium { listings, pledges, exceptions, everywhere }
   asks = first_asks + listings.flat_map(each => each.owners.map(owner => Ask {
     title: each.title,
     volume: each.volume,
@@ -208,6 +218,7 @@ test "untidy files give exactly the model's output" (
       given("", "first", first),
       given("", "second", second),
       given("--promises", "promised", pledges.map(pledge => pledge.line())),
+      given("--exceptions", "excepted", exceptions.map(pledge => pledge.line())),
     ]
 
     expect run_command("build {inputs.join(" ")} --minimum {everywhere} -o reg") == CommandResult {}
