@@ -37,6 +37,9 @@ refused() {
   grep -q "$expected" message
 }
 
+# Holdings can't be redirected from the file of exceptions either.
+refused "standard input: the exceptions can't be holdings too" held - --minimum 1 --exceptions promised --out second.lcr < promised
+
 # Holdings aren't replaced when they come through a pipe, or when a descriptor leads to them.
 cat only-copy | refused "only-copy: this isn't a register" - --minimum 1 --out only-copy
 refused "/dev/fd/3: this isn't a register" held --minimum 1 --out /dev/fd/3 3>> only-copy

@@ -14,6 +14,7 @@ import time
 
 LIBRARIES = [f"L{number:03}" for number in range(300)]
 MINIMUM = 3
+RULES = ["--minimum", str(MINIMUM), "--promises", "promised", "--exceptions", "excepted"]
 rng = random.Random(1)
 
 
@@ -79,7 +80,7 @@ def check_members():
     with open("more", "w") as more:
         more.writelines(f"Cell\t1\tL000,{name}\n" for name in strangers * 2)
 
-    options = ["--minimum", str(MINIMUM), "--promises", "promised", "--members", "members"]
+    options = [*RULES, "--members", "members"]
     lastcopies("build", "held", *options, "-o", "listed")
     assert lastcopies("build", "held", "more", *options, "-o", "listed", exit_code=2) == [
         f'lastcopies: more:{line}: "{name}" isn\'t on the list of members'
@@ -128,6 +129,7 @@ def check_records(verdicts, shelves):
 def main(wanted_volumes):
     packages = [some_libraries(int(2 * 40 ** rng.random())) for _ in range(2000)]
     gaps, library_gaps, requests, shelves, minimums = [], [], [], {}, {}
+    exceptions = []
     volumes = copies = titles = 0
     with open("held", "w") as held, open("promised", "w") as promised:
         while volumes < wanted_volumes:
@@ -149,10 +151,18 @@ def main(wanted_volumes):
             promised.write(f"{title}\t5-20\t{promise}\n")
             volume = rng.choice(list(run))
             shelves[title, volume] = set(run[volume])
-            minimums[title, volume] = max(MINIMUM, promise if 5 <= volume <= 20 else 0)
+
+            # Every tenth title has two exceptions, which overlap each other and its promise.
+            excepted = [] if titles % 10 else [(1, 12, titles % 3), (8, 30, titles % 7)]
+            exceptions += [f"{title}\t{first}-{last}\t{n}\n" for first, last, n in excepted]
+            covering = [n for first, last, n in excepted if first <= volume <= last] or [MINIMUM]
+            minimums[title, volume] = max(*covering, promise if 5 <= volume <= 20 else 0)
             requests += [(title, volume, library) for library in run[volume] + ["L001"]]
 
-    lastcopies("build", "held", "--minimum", str(MINIMUM), "--promises", "promised", "-o", "reg")
+    with open("excepted", "w") as file:
+        file.writelines(exceptions)
+
+    lastcopies("build", "held", *RULES, "-o", "reg")
     lastcopies("stats", "reg")
     stats = {name: int(n) for name, n in (line.split("\t") for line in printed().splitlines())}
     size = os.path.getsize("reg")
