@@ -195,6 +195,11 @@ fn build_register(inputs: [cli.FileOrDash], options: BuildOptions) {
     promises.everywhere == options.minimum and depth_limit == options.depth
   }
 
+  // Only a file of exceptions gives a volume one.
+  claim before build.build(_, promises, _) {
+    options.exceptions is not none or every title: Int { promises.exceptions_for(title).is_empty() }
+  }
+
   // With a list of members, nobody else is counted as a copy.
   claim before build.build(held, _, _) {
     options.members is none

@@ -145,6 +145,13 @@ pub fn Promises.minimums(self, titles: [Title], index: Size) -> List<u32> {
     }
   }
 
+  // A volume that no exception covers gets the general minimum, unless a promise raises it.
+  claim every i, volume in titles[index].volumes {
+    is_covered(@exceptions_for(index), volume.number)
+      or result[i] == @everywhere
+      or result[i] > @everywhere and is_asked(@made_for(index), volume.number, result[i])
+  }
+
   volumes = titles[index].volumes
   var minimums = List.filled(volumes.size, @everywhere)
   if @exceptions.get(index) is some(excepted) {
