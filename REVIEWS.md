@@ -50,3 +50,68 @@ I saw each of these, and none gives a message. README.md or NOTES.md names or al
 - test/scale.py with 5 million volumes and 1.5 million records, and builds at depths 0 and 4,294,967,295. No command took 5 s.
 
 I didn't try a full disk, a power cut, or a register that several users share.
+
+## 2027-01-07, a second review, of commit 7f3ab1c
+The code is the same as in the review above, so its bug and its questions are still open.
+
+### Bug 1: a build takes minutes if the lines list their owners in varying orders
+Nothing asks for the owners to be in order, and a database's export often doesn't sort them.
+
+    $ cat > gen.py <<'END'
+    import random, sys
+    random.seed(1)
+    owners = "Brown Chicago Columbia Cornell Dartmouth Duke Harvard MIT Penn Princeton Stanford Yale".split()
+    for i in range(int(sys.argv[1])):
+        if sys.argv[2] == "mixed": random.shuffle(owners)
+        print(f"Journal {i // 50}\t{i % 50 + 1}\t{','.join(owners)}")
+    END
+    $ python3 gen.py 400000 sorted > sorted
+    $ python3 gen.py 400000 mixed > mixed
+    $ time lastcopies build sorted --minimum 3 -o sorted.lcr
+    $ time lastcopies build mixed --minimum 3 -o mixed.lcr
+
+| Volumes | Sorted | Mixed |
+|-|-|-|
+| 50,000 | 0.01 s | 4.6 s |
+| 100,000 | 0.01 s | 19 s |
+| 200,000 | 0.02 s | 75 s |
+| 400,000 | 0.04 s | 310 s |
+
+Both should take seconds at most: they save the same bytes, and README.md gives 7 s for 5 million volumes. Twice the volumes take four times as long, so at that rate 2 million would take two hours.
+
+An ordinary export does it too. I gave each of those 12 libraries a random 90% of 500,000 volumes, put the copies into SQLite in random order, and exported `select title, volume, group_concat(library) … group by title, volume`. That took 292 s to build, and 0.2 s once each line's owners were sorted.
+
+### Bug 2: a build can report failure after replacing the register, and not say so
+Rule 6 in NOTES.md says that a build that fails leaves the old register as it was. That's false if the disk fails at the last step of the save, which strace brings about here. `ENOSPC` does the same as `EIO`.
+
+    $ printf 'Cell\t1\tBrown,Duke,Yale\n' > held
+    $ lastcopies build held --minimum 3 -o shared.lcr
+    $ strace -o /dev/null -e inject=fsync:error=EIO:when=2 lastcopies build held --minimum 2 -o shared.lcr
+    lastcopies: shared.lcr: the system reported an error
+    $ printf 'Cell\t1\tYale\n' | lastcopies withdraw shared.lcr -
+    Cell	1	Yale	approved
+
+The minimum should still be 3, or else the build should say that the register may have changed, as `withdraw` and `cancel` do. README.md and NOTES.md allow this case only for those two. The build exits with 2 and the same message as when it has changed nothing, yet its lower minimum is in force.
+
+Such a build also loses its warnings. Run it again under strace with `--minimum 3`: the volume is then below its minimum, and Yale's pending withdrawal isn't named.
+
+### For the owner to decide
+I saw each of these, and none gives a message. They're numbered on from the list above.
+
+9. **A renumbered volume gets its withdrawn copy back.** Brown, Duke and Yale hold Cell 1, whose minimum is 2, and Yale withdraws. The next holdings call that volume 1974. The build succeeds, and Duke is approved too. A pending record guards its title and its library. Should it guard its volume?
+10. **A promise that covers no listed volume does nothing.** With `Cell⇥1974-1980⇥3`, and holdings that number the volumes from 1, Cell goes down to the general minimum. NOTES.md allows it. Should it get a warning?
+11. **A build from the register's own dump makes every record done.** After `dump shared.lcr | build - --minimum 3 -o shared.lcr`, which is a natural way to raise the minimum, `withdrawals --pending` is empty. A withdrawal that could still have been stopped isn't named, though its volume is now below its minimum.
+12. **A letter from another alphabet makes a second title.** `Сell` with a Cyrillic `С` is without the promise for `Cell`, and a promised copy is approved.
+13. **A request that's cut short can name another library.** If the last line's `Penn State` is cut to `Penn`, Penn's copy is recorded as withdrawn. README.md's warning only has examples from a build.
+14. **Without `--members`, stray text counts as copies,** as README.md warns. `University of California, Berkeley`, `none`, and `Duke;Yale` beside lines for Duke and for Yale each let a needed copy go. Should the list be required?
+15. **Two runs of `check` each print `approved` for the same spare copy,** as README.md warns. A saved answer doesn't show whether `check` or `withdraw` printed it. Should their words differ?
+
+### What I tried, and found right
+- 855 runs of `build`, `withdraw` and `cancel`, with each file system call in turn failing with `EIO`, `ENOSPC` or `EINVAL`, and `withdraw` under a limit on file size. The register was always the old one or the new one, and no verdict was printed unless it was saved.
+- Other shapes of large input: 2 million titles, one title with 2 million volumes and 400,000 promises, 5 million lines of one copy each in random order, 5,000 libraries, and a long chain of sets at depth 1,000. With up to 2 million records, only one command took over 4 s. That was `withdrawals --pending`, at 75 s with 4,750 owners to a volume. I don't count it, since with a likelier 190 it takes 3.5 s.
+- 5,000 files of holdings in one build, with only 64 open files allowed.
+- Registers with very long, non-UTF-8 or shell-like names, behind a dangling or looping link, and in /dev/shm. A save keeps the file's mode.
+- Titles and libraries that look like options, other ways to write options and numbers, standard input given twice, and a register given as holdings or requests.
+- Holdings in UTF-16, or with bare CR endings, a header, trailing NULs or two lines run together. Each is refused.
+
+I didn't try a power cut, or a register that several users share.
