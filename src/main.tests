@@ -403,6 +403,27 @@ test "a volume can't escape its promise under another spelling of its title" wit
   })
 }
 
+test "another kind of quotation mark doesn't make a second title or library" with scenarios {
+  alike = "so spell them alike"
+  with_register(() => {
+    (double, single) = ("Zeitschrift «Merkur»", "Zeitschrift ‹Merkur›")
+    write_file("held", "{double}\t1\tBrown,Duke,Yale\n{single}\t2\tBrown,Duke,Yale\n")
+    write_file("p", "{double}\t*\t3\n")
+    expect run_command("build held --minimum 1 --promises p -o r")
+      == refused("held:2: \"{single}\" and \"{double}\" look like one title, {alike}")
+
+    write_file("held", "Cell\t1\tDuke,Gor'kii\nCell\t1\tGor\u{2b9}kii\n")
+    expect run_command("build held --minimum 2 -o r")
+      == refused("held:2: \"Gor\u{2b9}kii\" and \"Gor'kii\" look like one library, {alike}")
+
+    write_file("held", "Cell\t1\tDuke\n")
+    write_file("members", "Duke\nToyo “Bunko”\nToyo 『Bunko』\n")
+    expect run_command("build held --minimum 1 --members members -o r") == refused(
+      "members:3: \"Toyo 『Bunko』\" and \"Toyo “Bunko”\" look like one library, {alike}"
+    )
+  })
+}
+
 test "one build reports each further spelling once, where it first appears" with scenarios {
   with_register(() => {
     write_file("more", "CELL\t8\tYALE,Duke,duke,YALE\n\nCELL\t9\tyale,YALE\n")
