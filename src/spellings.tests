@@ -80,6 +80,50 @@ test "no other form that Unicode has for a character makes a second library" {
   }
 }
 
+// The first and last code of each range that NOTES.md adds to Unicode's quotation marks.
+const other_marks: List<Int> = [
+  0x60, 0x60, 0xb4, 0xb4, 0x2b9, 0x2bf, 0x2ee, 0x2ee, 0x55a, 0x55a, 0x5f3, 0x5f4, 0x7f4, 0x7f5,
+  0x2032, 0x2032, 0x2035, 0x2035, 0x275b, 0x2760, 0x276e, 0x276f, 0xa78b, 0xa78c, 0x1f676, 0x1f678,
+]
+
+fn all_marks() -> List<Text> {
+  ranges = (unicode.property_ranges("Quotation_Mark") else panic("no such property")) + other_marks
+  var marks = List<Text>()
+  for range in ranges.chunks(2) {
+    for code in range[0]..=range[1] {
+      marks.push("{Char.of(u32(code)) else panic("no character")}")
+    }
+  }
+
+  marks
+}
+
+test "no apostrophe or quotation mark makes a name of its own" {
+  (role, marks) = (each(Role.all), all_marks())
+  for mark in marks {
+    for other in marks + [""] {
+      expect (mark, other, is_refused_as_one(role, "Gor{mark}kii", "Gor{other}kii"))
+        == (mark, other, mark != other)
+    }
+
+    expect (mark, is_refused_as_one(role, "{mark}Merkur{mark}", "Merkur")) == (mark, true)
+    expect (mark, outcome(role, [mark]).ends_with("is empty")) == (mark, true)
+  }
+}
+
+test "no other visible character is ignored" {
+  marks = all_marks().map(mark => unicode.nfkd(mark))
+  for code in 0..=0x1ffff {
+    char = Char.of(u32(code)) else continue
+    if appearance("a{char}a") != appearance("aa") { continue }
+
+    // A double prime, for one, is two marks.
+    plain = unicode.nfkd("{char}")
+    is_marks = marks.any(mark => plain.replace(mark, "").is_empty())
+    expect (code, is_marks or unicode.is_default_ignorable(char)) == (code, true)
+  }
+}
+
 // How a program that exports a table may write a cell.
 type Export = bare | quoted | quoted_if_needed | padded
 
