@@ -35,6 +35,7 @@
 - After it has saved, a build names each pending record of every volume that's below its minimum, on standard error, whether or not an earlier build did. Each line is a message, a tab and the request.
 - Names are UTF-8 with no control characters, and are matched exactly once the ASCII spaces around them are dropped. A library's name has no comma.
 - A build is refused if two titles, or two libraries' names, differ only in case, the kind or number of spaces, invisible characters, apostrophes and quotation marks, the kind of dash, or how a letter or an accent was typed. One library would count as two copies, and half of a title would be without its promises. They aren't merged, so two journals whose titles differ only like that need a qualifier.
+- Apostrophes and quotation marks are the characters with Unicode's Quotation_Mark property, U+0060, 00B4, 02B9–02BF, 02EE, 055A, 05F3, 05F4, 07F4, 07F5, 2032, 2035, 275B–2760, 276E, 276F, A78B, A78C and 1F676–1F678, and Unicode's other forms of those. A register that already has two spellings of a name still answers for each.
 - A name that has only spaces, invisible characters or quotation marks is empty, and is refused.
 - Quotes don't protect a comma. A library's name that starts with `"` and doesn't close it is refused, since it's a piece of a spreadsheet's cell.
 - An owner whose name has only the digits 0 to 9 is refused unless it's on the list of members, since it may be a promise's minimum. With no list, it stops the reading. A register that already has one still answers.

@@ -683,6 +683,33 @@ test "a register with a library of digits still answers" with scenarios {
   })
 }
 
+// A register with two spellings of a title and of a library, which an earlier version could build.
+const saved_with_marks = """
+  4c415354434f500103040000000000000004000000000000000a700f00000000000000001344756b65476f72276b6969
+  476f72cab96b696902160000000000000005000000000000000a000300000000000000002e5a65697473636872696674
+  20c2ab4d65726b7572c2bb5a6569747363687269667420e280b94d65726b7572e280ba08020000000000000000000000
+  000000000008000000000000000002020000000000000002000000000000000908000000000000000004000000000000
+  000002000000000000000989000000000000000002010000000000000001000000000000000902000000000000000002
+  010000000000000001000000000000000902000000000000000002010000000000000000000000000000000800000000
+  000000000201000000000000000100000000000000090200000000000000000200000000000000000100000000000000
+  09020000000000000000c7bcd9cc
+  """
+
+test "a register with two kinds of quotation mark in one name still answers" with scenarios {
+  (double, single, primed) = ("Zeitschrift «Merkur»", "Zeitschrift ‹Merkur›", "Gor\u{2b9}kii")
+  with_register(() => {
+    write_saved(saved_with_marks)
+    expect run_command("dump saved")
+      == CommandResult { stdout: "{double}\t1\tGor'kii,{primed}\n{single}\t2\tDuke,{primed}\n" }
+    expect run_command("who saved '{single}' 2")
+      == CommandResult { stdout: "2 copies, minimum 1\nDuke\n{primed}\n" }
+
+    request = "{single}\t2\t{primed}"
+    expect run_command("withdraw saved -", input: request).stdout == "{request}\tapproved\n"
+    expect run_command("cancel saved -", input: request).stdout == "{request}\tcancelled\n"
+  })
+}
+
 test "whatever fails during a build, the register is the old one or the new one" with scenarios {
   with_register(() => {
     write_file("more", "Mind\t1\tRice\n")

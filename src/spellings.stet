@@ -69,8 +69,16 @@ fn appearance(name: Str) -> Text {
 
 fn is_quote(char: Char) -> Bool {
   match char {
-    '"' | '\'' | '`' | '\u{ab}' | '\u{bb}' | '\u{2018}'..='\u{201f}' => true
-    '\u{2bb}' | '\u{2bc}' | '\u{2032}' => true  // Two letters and the prime look like apostrophes.
+    // These have Unicode's Quotation_Mark property, and the others that have it decompose to them.
+    '"' | '\'' | '\u{ab}' | '\u{bb}' | '\u{2018}'..='\u{201f}' | '\u{2039}' | '\u{203a}' => true
+    '\u{2e42}' | '\u{300c}'..='\u{300f}' | '\u{301d}'..='\u{301f}' => true
+
+    // The rest only look like apostrophes or quotation marks.
+    '`' | '\u{2032}' | '\u{2035}' => true  // an accent and the primes
+    '\u{2b9}'..='\u{2bf}' | '\u{2ee}' | '\u{a78b}' | '\u{a78c}' => true  // letters
+    '\u{55a}' | '\u{5f3}' | '\u{5f4}' | '\u{7f4}' | '\u{7f5}' => true  // Armenian, Hebrew and N'Ko
+    '\u{275b}'..='\u{2760}' | '\u{276e}' | '\u{276f}' => true  // ornaments
+    '\u{1f676}'..='\u{1f678}' => true  // more ornaments
     else => false
   }
 }
