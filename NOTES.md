@@ -1,7 +1,7 @@
 # Notes
 
 ## Open questions about the spec
-- **Should an exception be able to go below a promise?** It can't today. The ticket gives a covered volume the exception's number, even below `--minimum`, but doesn't say that it overrides a promise, and rule 5 forbids that. So a volume that has a promise of 4 and an exception of 1 keeps 4, and the build says nothing of it. To lower that volume, change its promise too.
+None.
 
 ## Rules that must always hold
 1. The approved withdrawals, taken together, never leave a volume below its minimum, however many runs of `withdraw` there are, even at once. A volume that's already below it loses nothing.
