@@ -111,6 +111,7 @@ fn Model.build(edit self, export: Export) -> CommandResult {
     return CommandResult { exit_code: 2, stderr }
   }
 
+  before = copy self
   (@listed, @minimum, @exception) = (listed, export.minimum, export.exception)
   short = @pending().filter(each => @holders(each.title, each.volume).size < @minimum_for(each))
   warnings = short.map(each => {
@@ -118,7 +119,20 @@ fn Model.build(edit self, export: Export) -> CommandResult {
     "lastcopies: {below}, with this withdrawal pending:\t{each.line()}\n"
   })
 
-  CommandResult { stderr: warnings.join("") }
+  CommandResult { stderr: @lowered_since(before) + warnings.join("") }
+}
+
+fn Model.lowered_since(self, before: Model) -> Text {
+  var volumes = List<Text>()
+  for each in @listed {
+    if before.has_volume(each.title, each.volume)
+        and @minimum_for(each) < before.minimum_for(each) {
+      volumes.push_unique("\"{each.title.name}\" {each.volume.number}")
+    }
+  }
+
+  first = volumes.first() else return ""
+  "lastcopies: minimums lowered: {volumes.size}, first {first}\n"
 }
 
 fn Model.refusal(self, asked: Copy, before: Model) -> Text? {

@@ -33,3 +33,92 @@ test "a build that forgets the promises says how many minimums it has lowered" w
     expect run_command(build) == CommandResult {}
   })
 }
+
+// Both lists are in `dump`'s order.
+table Journal  | text: Str {
+  cell         | "Cell"
+  cell_reports | "Cell \"Reports\""
+  etudes       | "\u{c9}tudes"
+}
+
+table Volume | number: Int {
+  lowest     | 0
+  nine       | 9
+  ten        | 10
+  highest    | 4_294_967_295
+}
+
+type Small = Int where 0 <= it <= 3
+
+data Listing { title: Journal, volume: Volume, is_held: Bool }
+data Pledge { title: Journal, ends: (Volume, Volume), minimum: Small }
+
+fn Pledge.range(self) -> (Int, Int) {
+  (min(@ends.0.number, @ends.1.number), max(@ends.0.number, @ends.1.number))
+}
+
+fn Pledge.line(self) -> Text { "{@title.text}\t{@range().0}-{@range().1}\t{@minimum}\n" }
+
+type Listings = List<Listing> where it.size > 0
+
+data Build { listings: Listings, minimum: Small, promises: List<Pledge>, exceptions: List<Pledge> }
+
+// Each option that's given, with the lines of its file. One for an unknown title would be refused.
+fn Build.options(self) -> List<(Text, List<Pledge>)> {
+  var options = List<(Text, List<Pledge>)>()
+  for (option, pledges) in [("promises", @promises), ("exceptions", @exceptions)] {
+    known = pledges.filter(pledge => @listings.any(each => each.title == pledge.title))
+    if not known.is_empty() { options.push((option, known)) }
+  }
+
+  options
+}
+
+fn Build.run(self) -> CommandResult {
+  var held_lines = "", arguments = "build held --minimum {@minimum} -o r"
+  for each in @listings {
+    owners = if each.is_held { "Duke,Yale" } else { "" }
+    held_lines.add("{each.title.text}\t{each.volume.number}\t{owners}\n")
+  }
+
+  write_file("held", held_lines)
+  for (option, pledges) in @options() {
+    write_file(option, pledges.map(pledge => pledge.line()).join(""))
+    arguments.add(" --{option} {option}")
+  }
+
+  run_command(arguments)
+}
+
+// Asks `who` for the minimum of each volume that's in the register, in `dump`'s order.
+fn minimums() -> Map<Text, Int> {
+  var found = Map<Text, Int>()
+  for line in run_command("dump r").stdout.lines() {
+    [title, volume, _] = line.split('\t').list() else panic("not a line of holdings")
+    answer = run_command("who r '{title}' {volume}").stdout
+    found["\"{title}\" {volume}"] = answer.words().get(3)?.to_int() else panic("no minimum")
+  }
+
+  found
+}
+
+// The warning that's owed for a change from these minimums to those, if any is.
+fn lowered(before: Map<Text, Int>, after: Map<Text, Int>) -> List<Text> {
+  volumes = after.keys().filter(volume => before.get(volume) is some(was) and after[volume] < was)
+  first = volumes.first() else return []
+  ["minimums lowered: {volumes.size}, first {first}"]
+}
+
+test "a build tells of just the minimums that it has lowered, for whatever reason" (
+  builds: [Build; 3],
+) with scenarios {
+  scenarios.run(main.main, autostart: false, () => {
+    var before = Map<Text, Int>()
+    for each in builds {
+      built = each.run()
+      after = minimums()
+      expect built == said(lowered(before, after))
+      before = after
+    }
+  })
+}
