@@ -18,6 +18,7 @@ None.
 12. Commands that change one register at the same time act as if they'd run one after another. A crash leaves all of a command's changes or none.
 13. A volume that no exception covers has the minimum that it would have with no exceptions at all.
 14. A build without `--exceptions` saves the same register as it did before there was such an option.
+15. No build lowers a volume's minimum in the register that it replaces without saying so, unless it's killed first.
 
 ## Other rules
 - A library is one copy of a volume, however often it's listed.
@@ -33,6 +34,7 @@ None.
 - A build keeps all the records of the register that it replaces. One to a new or empty file has none.
 - A build is refused if a record that's pending in the old register has a title that the new holdings lack, or a library that's in neither those holdings nor the list of members. Each such name gets one line, titles first. They're only looked for once the inputs have no other mistake. A done record guards no name, since a title or a library that's gone for good mustn't block every later build.
 - After it has saved, a build names each pending record of every volume that's below its minimum, on standard error, whether or not an earlier build did. Each line is a message, a tab and the request.
+- A minimum counts as lowered whatever the reason, and even if nobody holds the volume. A volume that only one of the two registers lists doesn't count, so neither does one that was renumbered or whose title was respelled.
 - Names are UTF-8 with no control characters, and are matched exactly once the ASCII spaces around them are dropped. A library's name has no comma.
 - A build is refused if two titles, or two libraries' names, differ only in case, the kind or number of spaces, invisible characters, apostrophes and quotation marks, the kind of dash, or how a letter or an accent was typed. One library would count as two copies, and half of a title would be without its promises. They aren't merged, so two journals whose titles differ only like that need a qualifier.
 - Apostrophes and quotation marks are the characters with Unicode's Quotation_Mark property, U+0060, 00B4, 02B9–02BF, 02EE, 055A, 05F3, 05F4, 07F4, 07F5, 2032, 2035, 275B–2760, 276E, 276F, A78B, A78C and 1F676–1F678, and Unicode's other forms of those. A register that already has two spellings of a name still answers for each.

@@ -46,6 +46,10 @@ fn warning(minimum: Int, request: Str) -> Text {
   "lastcopies: below its minimum of {minimum}, with this withdrawal pending:\t{request}\n"
 }
 
+fn lowered(count: Int, first: Int) -> Text {
+  "lastcopies: minimums lowered: {count}, first \"Cell\" {first}\n"
+}
+
 test "the commands use the exceptions, until a build isn't given them" with scenarios {
   with_register(() => {
     expect run_command("who r Cell 2")
@@ -79,8 +83,10 @@ test "the commands use the exceptions, until a build isn't given them" with scen
       "Newsletter\t7\tDuke",
     ]
 
-    expect run_command(build)
-      == CommandResult { stderr: pending.map(request => warning(3, request)).join("") }
+    expect run_command(build) == CommandResult {
+      stderr: lowered(1, 5) + pending.map(request => warning(3, request)).join(""),
+    }
+
     expect run_command("who r Cell 1")
       == CommandResult { stdout: "1 copy, minimum 3 (below the minimum)\nBrown\n" }
   })
@@ -91,7 +97,7 @@ test "a build's warnings give the exception's minimum" with scenarios {
     expect_verdicts(["Cell\t1\tYale\tapproved", "Cell\t2\tYale\tapproved"])
     write_file("e", "Cell\t1\t2\nCell\t2\t4\n")
     expect run_command("{build} --exceptions e")
-      == CommandResult { stderr: warning(4, "Cell\t2\tYale") }
+      == CommandResult { stderr: lowered(1, 5) + warning(4, "Cell\t2\tYale") }
   })
 }
 
@@ -99,7 +105,7 @@ test "no exception lets a promised copy be withdrawn" with scenarios {
   with_register(() => {
     write_file("p", "Nature\t*\t4\nCell\t1\t2\n")
     write_file("e", "Nature\t1\t0\nCell\t*\t1\n")
-    expect run_command("{build} --exceptions e") == CommandResult {}
+    expect run_command("{build} --exceptions e") == CommandResult { stderr: lowered(3, 3) }
     expect_verdicts([
       "Nature\t1\tMIT\trefused\tit's needed for the minimum of 4",
       "Cell\t1\tYale\tapproved",

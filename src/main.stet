@@ -9,6 +9,7 @@ import ./changes { Change, LostNames }
 import ./columns { Damaged }
 import ./fields { BadLine }
 import ./holdings
+import ./lowered
 import ./owners { Library }
 import ./promises { Promises }
 import ./register { NotARegister, Register }
@@ -267,7 +268,7 @@ fn save_build(out: cli.File, built: [u8], members: Set<List<u8>>?) {
     }
 
     file = changes.rebuild(contents else [], built, members)
-    warnings = shortfalls.warnings(register.open(file))
+    warnings = warnings_for(contents else [], file)
     file
   }) catch e {
     match e {
@@ -286,10 +287,22 @@ fn save_build(out: cli.File, built: [u8], members: Set<List<u8>>?) {
     }
   }
 
-  // These have tabs, which `report` would escape.
+  // Some of these have tabs, which `report` would escape.
   for some_lines in warnings.chunks(1000) {
     io.print_error(some_lines.map(line => "lastcopies: {line}").join("\n"))
   }
+}
+
+// What a build has to say if it saves `file` in place of `replaced`, which may be empty.
+fn warnings_for(replaced: [u8], file: [u8]) -> List<Text> {
+  saved = register.open(file)
+  var lines = List<Text>()
+  if not replaced.is_empty() and lowered.warning(register.open(replaced), saved) is some(line) {
+    lines.push(line)
+  }
+
+  lines.append(shortfalls.warnings(saved))
+  lines
 }
 
 fn report_lost(what: Str, name: Str) {

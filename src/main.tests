@@ -35,6 +35,11 @@ fn refused_for(messages: [Str]) -> CommandResult {
   }
 }
 
+// A build has lowered this many minimums, starting with this volume of Cell.
+fn lowering(count: Int, first: Int) -> CommandResult {
+  CommandResult { stderr: "lastcopies: minimums lowered: {count}, first \"Cell\" {first}\n" }
+}
+
 test "the holdings read back" with scenarios {
   with_register(() => {
     expect run_command("dump reg") == CommandResult { stdout: sample_holdings }
@@ -135,7 +140,7 @@ test "stats shows what the tree saves" with scenarios {
     counts = "libraries\t4\ntitles\t2\nvolumes\t6\nowner sets\t5\n"
     expect run_command("stats reg")
       == CommandResult { stdout: counts + "stored changes\t4\ndepth\t3\ndepth limit\t8\n" }
-    expect run_command("build held --minimum 2 --depth 0 -o reg") == CommandResult {}
+    expect run_command("build held --minimum 2 --depth 0 -o reg") == lowering(1, 2)
     expect run_command("stats reg").stdout
       == counts + "stored changes\t10\ndepth\t0\ndepth limit\t0\n"
   })
@@ -145,7 +150,7 @@ test "files from several libraries add up, whatever their line endings" with sce
   with_register(() => {
     write_file("yale", "\u{feff}Cell\t1\tYale\r\n\r\nCell\t2\tYale")
     expect run_command("build yale - --minimum 1 -o reg", input: "Cell\t2\tDuke\n")
-      == CommandResult {}
+      == lowering(2, 1)
     expect run_command("dump reg").stdout == "Cell\t1\tYale\nCell\t2\tDuke,Yale\n"
   })
 }
@@ -212,7 +217,7 @@ test "a build goes ahead just if every input has a line that isn't blank" (
       expect built == refused("{empty.shown}: this input is empty")
       expect read_file_bytes("reg") == before
     } else {
-      expect built == CommandResult {}
+      expect built == lowering(1, 2)
       expect run_command("dump reg").stdout == "Cell\t1\tDuke,Yale\nCell\t2\t\n"
     }
   })
@@ -499,7 +504,7 @@ test "an untidy list is accepted, and a member that holds nothing isn't register
   with_register(() => {
     write_file("held", "Cell\t1\tYale,4021\nCell\t2\tYale\n")
     write_file("members", "\u{feff}Yale\r\n\r\n 4021 \r\nDuke\r\nYale")
-    expect run_command("build held --minimum 1 --members members -o reg") == CommandResult {}
+    expect run_command("build held --minimum 1 --members members -o reg") == lowering(2, 1)
     verdicts = """
       Cell\t1\tDuke\trefused\tthe register has no such library
       Cell\t1\t4021\tapproved
@@ -594,7 +599,7 @@ test "a build without exceptions saves the same bytes as before there were any" 
     write_file("excepted", "Cell\t*\t0\n")
     for option in ["--exceptions excepted", ""] {
       expect run_command("build held --minimum 2 --promises promised {option} -o reg")
-        == CommandResult {}
+        == if option.is_empty() { CommandResult {} } else { lowering(4, 1) }
       expect (read_file_bytes("reg") == read_file_bytes("saved")) == option.is_empty()
     }
   })

@@ -285,7 +285,8 @@ test "a build names a pending record whose volume has lost another copy" with sc
 
 test "a raised minimum names each pending record of its volumes, and no done one" with scenarios {
   with_records(() => {
-    expect run_command("build held --minimum 1 -o r") == CommandResult {}
+    expect run_command("build held --minimum 1 -o r")
+      == CommandResult { stderr: "lastcopies: minimums lowered: 3, first \"Cell\" 1\n" }
     expect run_command("withdraw r -", input: "Cell\t2\tYale\nCell\t2\tBrown\n").exit_code == 0
     write_file("later", held.replace("MIT,Yale", "MIT"))
     expect run_command("build later {options}")

@@ -1,5 +1,5 @@
 // Runs builds that have something to warn of.
-import server/scenarios { CommandResult, run_command, write_file }
+import server/scenarios { CommandResult, run_command, start_command, wait, write_file }
 import ./main
 
 const held = """
@@ -32,6 +32,28 @@ test "a build that forgets the promises says how many minimums it has lowered" w
     expect run_command("who r Cell 2").stdout == "3 copies, minimum 2\nBrown\nDuke\nYale\n"
     expect run_command(build) == CommandResult {}
   })
+}
+
+test "a build compares with the register that it replaces, and not the one it began with"
+    with scenarios {
+  with_register(() => {
+    slow = start_command("build - --minimum 3 -o r")
+    slow.type_text(held)
+    wait(1s)
+    expect run_command("build held --minimum 4 -o r") == CommandResult {}
+    slow.close_input()
+    expect slow.wait_for_exit(1m) == 0
+    expect slow.stderr() == "lastcopies: minimums lowered: 5, first \"Cell\" 1\n"
+  })
+}
+
+test "if several builds at once have the same lower minimum, just one warns" with scenarios {
+  with_register(() => simulate(only: [], () => {
+    runs = List.filled_by(3, _ => start_command(build))
+    for process in runs { expect process.wait_for_exit(10m) == 0 }
+    expect runs.map(process => process.stderr()).join("")
+      == "lastcopies: minimums lowered: 3, first \"Cell\" 2\n"
+  }))
 }
 
 // Both lists are in `dump`'s order.

@@ -86,3 +86,10 @@ code=0
 test "$code" = 2
 grep -q 'the register was saved, but the answers were lost' message
 test -z "$("$PROGRAM" withdrawals shared.lcr)"
+
+# README.md's way to turn a build's warnings into requests leaves out those that aren't requests.
+printf 'Cell\t1\tYale\n' | "$PROGRAM" withdraw first.lcr -
+"$PROGRAM" build held --minimum 0 --promises promised --out first.lcr 2> warnings
+grep -q 'minimums lowered: 1, first "Cell" 3' warnings
+cut -s -f 2- warnings | "$PROGRAM" cancel first.lcr - > cancelled
+printf 'Cell\t1\tYale\tcancelled\n' | diff - cancelled

@@ -41,6 +41,11 @@ def make_run(packages):
     return run
 
 
+def minimum_for(volume, promise, excepted):
+    covering = [n for first, last, n in excepted if first <= volume <= last] or [MINIMUM]
+    return max(*covering, promise if 5 <= volume <= 20 else 0)
+
+
 def gap_line(title, first, last, held):
     ranges = []
     for volume in range(first, last + 1):
@@ -89,7 +94,7 @@ def check_members():
     assert filecmp.cmp("reg", "listed", shallow=False)
 
 
-def check_records(verdicts, shelves):
+def check_records(verdicts, shelves, lowered):
     """Records what check approved, keeps it through a rebuild, and cancels it."""
     shutil.copy("reg", "kept")
     lastcopies("withdraw", "kept", "asked", exit_code=1)
@@ -102,8 +107,11 @@ def check_records(verdicts, shelves):
     lastcopies("check", "kept", "asked", exit_code=1)
     assert "\tapproved\n" not in printed()
 
-    # The higher minimum is one that some volumes have already been taken below.
+    # The higher minimum is one that some volumes have already been taken below. For
+    # others, it's lower than the promise or the exception that this build isn't given.
     warnings = lastcopies("build", "held", "--minimum", str(MINIMUM + 1), "-o", "kept")
+    title, volume = lowered[0]
+    assert warnings.pop(0) == f'lastcopies: minimums lowered: {len(lowered)}, first "{title}" {volume}'
     assert [line.split("\t")[1:] for line in warnings] == [
         [title, str(volume), library]
         for title, volume, library in records
@@ -129,7 +137,7 @@ def check_records(verdicts, shelves):
 def main(wanted_volumes):
     packages = [some_libraries(int(2 * 40 ** rng.random())) for _ in range(2000)]
     gaps, library_gaps, requests, shelves, minimums = [], [], [], {}, {}
-    exceptions = []
+    exceptions, lowered = [], []
     volumes = copies = titles = 0
     with open("held", "w") as held, open("promised", "w") as promised:
         while volumes < wanted_volumes:
@@ -155,8 +163,8 @@ def main(wanted_volumes):
             # Every tenth title has two exceptions, which overlap each other and its promise.
             excepted = [] if titles % 10 else [(1, 12, titles % 3), (8, 30, titles % 7)]
             exceptions += [f"{title}\t{first}-{last}\t{n}\n" for first, last, n in excepted]
-            covering = [n for first, last, n in excepted if first <= volume <= last] or [MINIMUM]
-            minimums[title, volume] = max(*covering, promise if 5 <= volume <= 20 else 0)
+            minimums[title, volume] = minimum_for(volume, promise, excepted)
+            lowered += [(title, n) for n in run if minimum_for(n, promise, excepted) > MINIMUM + 1]
             requests += [(title, volume, library) for library in run[volume] + ["L001"]]
 
     with open("excepted", "w") as file:
@@ -194,7 +202,7 @@ def main(wanted_volumes):
         assert line.split("\t")[:4] == [title, str(volume), library, verdict], line
     print(len(requests), "requests")
 
-    check_records(printed(), shelves)
+    check_records(printed(), shelves, lowered)
 
 
 main(int(sys.argv[1]) if len(sys.argv) > 1 else 2_000_000)
