@@ -56,6 +56,22 @@ test "if several builds at once have the same lower minimum, just one warns" wit
   }))
 }
 
+fn uncovering(place: Str) -> Text { "{place}: covers no listed volume" }
+
+test "a promise or an exception that covers no listed volume is named" with scenarios {
+  with_register(() => {
+    write_file("p", "Cell\t2-20\t3\nCell\t1974-1980\t3\n")
+    write_file("e", "Cell\t2\t1\n\nCell\t3-9\t1\nNature\t*\t4\n")
+    expect run_command("{build} --promises p") == said([uncovering("p:2")])
+    expect run_command("{build} --exceptions e")
+      == said([uncovering("e:3"), "minimums lowered: 3, first \"Cell\" 2"])
+    expect run_command("who r Cell 2").stdout == "3 copies, minimum 1\nBrown\nDuke\nYale\n"
+    expect run_command("{build} --exceptions e --promises p")
+      == said([uncovering("p:2"), uncovering("e:3")])
+    expect run_command("who r Cell 2").stdout == "3 copies, minimum 3\nBrown\nDuke\nYale\n"
+  })
+}
+
 // Both lists are in `dump`'s order.
 table Journal  | text: Str {
   cell         | "Cell"
