@@ -119,7 +119,15 @@ fn Model.build(edit self, export: Export) -> CommandResult {
     "lastcopies: {below}, with this withdrawal pending:\t{each.line()}\n"
   })
 
-  CommandResult { stderr: @lowered_since(before) + warnings.join("") }
+  CommandResult { stderr: @uncovering() + @lowered_since(before) + warnings.join("") }
+}
+
+fn Model.uncovering(self) -> Text {
+  if @exception is some(own) and not @has_volume(own.title, own.volume) {
+    return "lastcopies: excepted:1: covers no listed volume\n"
+  }
+
+  ""
 }
 
 fn Model.lowered_since(self, before: Model) -> Text {

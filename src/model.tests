@@ -38,6 +38,17 @@ fn given(option: Str, pledges: [Pledge]) -> Text {
   if lines.is_empty() { "" } else { "--{option} {option}" }
 }
 
+fn expected_warnings(file: Str, pledges: [Pledge], copies: [Copy]) -> Text {
+  var text = ""
+  for index, pledge in pledges {
+    if copies.all(each => highest([pledge], each.title, each.volume) is none) {
+      text.add("lastcopies: {file}:{index + 1}: covers no listed volume\n")
+    }
+  }
+
+  text
+}
+
 fn expected_dump(copies: [Copy]) -> Text {
   var text = ""
   for title in Journal.all {
@@ -103,7 +114,9 @@ test "the commands agree with the model" (
       return
     }
 
-    expect built == CommandResult {}
+    stderr = expected_warnings("promises", pledges, copies)
+      + expected_warnings("exceptions", exceptions, copies)
+    expect built == CommandResult { stderr }
     expect run_command("dump reg") == CommandResult { stdout: expected_dump(copies) }
     expect run_command("gaps reg") == CommandResult { stdout: expected_gaps(copies) }
     if copies.first() is some(first) {

@@ -108,6 +108,20 @@ fn Consortium.minimum(self, title: Journal, volume: Volume) -> Int {
   minimum
 }
 
+// What a build says of one file of promises or exceptions.
+fn Consortium.warnings(self, file: Str, pledges: [Pledge]) -> Text {
+  var text = "", line_number = 1
+  for pledge in pledges {
+    if not @listings.any(each => pledge.applies_to(each.title, each.volume)) {
+      text.add("lastcopies: {file}:{line_number}: covers no listed volume\n")
+    }
+
+    line_number += pledge.line().count("\n")
+  }
+
+  text
+}
+
 fn Consortium.has(self, owner: Owner) -> Bool { @listings.any(each => each.owners.has(owner)) }
 
 fn Consortium.dump(self) -> Text {
@@ -221,7 +235,9 @@ test "untidy files give exactly the model's output" (
       given("--exceptions", "excepted", exceptions.map(pledge => pledge.line())),
     ]
 
-    expect run_command("build {inputs.join(" ")} --minimum {everywhere} -o reg") == CommandResult {}
+    stderr = model.warnings("promised", pledges) + model.warnings("excepted", exceptions)
+    expect run_command("build {inputs.join(" ")} --minimum {everywhere} -o reg")
+      == CommandResult { stderr }
 
     expect run_command("dump reg") == CommandResult { stdout: model.dump() }
     expect run_command("gaps reg") == CommandResult { stdout: model.gaps(none) }

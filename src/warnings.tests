@@ -128,6 +128,22 @@ fn Build.run(self) -> CommandResult {
   run_command(arguments)
 }
 
+// The warnings for the lines that cover nothing.
+fn Build.uncovering(self) -> List<Text> {
+  var lines = List<Text>()
+  for (option, pledges) in @options() {
+    for index, pledge in pledges {
+      (first, last) = pledge.range()
+      own = @listings.filter(each => each.title == pledge.title)
+      if not own.any(each => first <= each.volume.number <= last) {
+        lines.push(uncovering("{option}:{index + 1}"))
+      }
+    }
+  }
+
+  lines
+}
+
 // Asks `who` for the minimum of each volume that's in the register, in `dump`'s order.
 fn minimums() -> Map<Text, Int> {
   var found = Map<Text, Int>()
@@ -155,7 +171,7 @@ test "a build tells of just the minimums that it has lowered, for whatever reaso
     for each in builds {
       built = each.run()
       after = minimums()
-      expect built == said(lowered(before, after))
+      expect built == said(each.uncovering() + lowered(before, after))
       before = after
     }
   })
