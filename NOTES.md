@@ -34,6 +34,7 @@ None.
 - A build keeps all the records of the register that it replaces. One to a new or empty file has none.
 - A build is refused if a record that's pending in the old register has a title that the new holdings lack, or a library that's in neither those holdings nor the list of members. Each such name gets one line, titles first. They're only looked for once the inputs have no other mistake. A done record guards no name, since a title or a library that's gone for good mustn't block every later build.
 - After it has saved, a build names each pending record of every volume that's below its minimum, on standard error, whether or not an earlier build did. Each line is a message, a tab and the request.
+- A build's warnings go to standard error after the save, and a refused build prints none. The promises and then the exceptions that cover no listed volume come first, then the lowered minimums, and then the pending records. Only those last have a tab: one in a file's name is escaped.
 - A minimum counts as lowered whatever the reason, and even if nobody holds the volume. A volume that only one of the two registers lists doesn't count, so neither does one that was renumbered or whose title was respelled.
 - Names are UTF-8 with no control characters, and are matched exactly once the ASCII spaces around them are dropped. A library's name has no comma.
 - A build is refused if two titles, or two libraries' names, differ only in case, the kind or number of spaces, invisible characters, apostrophes and quotation marks, the kind of dash, or how a letter or an accent was typed. One library would count as two copies, and half of a title would be without its promises. They aren't merged, so two journals whose titles differ only like that need a qualifier.

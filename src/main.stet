@@ -97,13 +97,24 @@ fn read_requests(file: cli.File?) -> List<Ask> {
   asks
 }
 
-// Reads one of a build's inputs. It has to have a line, since a failed export leaves none. With
-// each line, `handle` gets a function that reports a mistake there and doesn't stop the reading.
-fn each_build_line(take input: io.Reader, name: Str, handle: fn([u8], fn(Str)) fails BadLine) {
+// Where a line is in a build's inputs.
+data Place { name: Str, line_number: Int }
+
+// Reports a mistake that doesn't stop the reading.
+fn Place.complain(self, reason: Str) { _ = report(2, "{@name}:{@line_number}: {reason}") }
+
+fn Place.covers_nothing(self) -> Text {
+  // In a warning, only a request may follow a tab.
+  name = "{system.unquoted_line(@name)}".replace("\t", `\u{9}`)
+  "{name}:{@line_number}: covers no listed volume"
+}
+
+// Reads one of a build's inputs. It has to have a line, since a failed export leaves none.
+fn each_build_line(take input: io.Reader, name: Str, handle: fn([u8], Place) fails BadLine) {
   var is_empty = true
   each_line_of(input, name, (line, line_number) => {
     is_empty = false
-    handle(line, reason => { _ = report(2, "{name}:{line_number}: {reason}") })
+    handle(line, Place { name, line_number })
   })
 
   if is_empty { fail Problem { message: "{name}: this input is empty" } }
@@ -185,7 +196,7 @@ fn read_members(members: cli.File?) -> Vetting {
   each_build_line(
     io.reader(file.path()),
     file.text(),
-    (line, complain) => vetting.add_member(line, complain),
+    (line, place) => vetting.add_member(line, reason => place.complain(reason)),
   )
 
   vetting
@@ -226,7 +237,7 @@ fn build_register(inputs: [cli.FileOrDash], options: BuildOptions) {
     each_build_line(
       open_holdings(input, options),
       input.file()?.text() else "standard input",
-      (line, complain) => reader.add_line(line, complain),
+      (line, place) => reader.add_line(line, reason => place.complain(reason)),
     )
   }
 
@@ -235,12 +246,14 @@ fn build_register(inputs: [cli.FileOrDash], options: BuildOptions) {
   (members, has_wrong_names) = (reader.vetting.members, reader.vetting.has_wrong_names)
   held = reader.finish()
 
-  var promised = Promises.new(options.minimum)
+  var promised = Promises.new(options.minimum), warnings = List<Text>()
   if options.promises is some(file) {
     each_build_line(
       io.reader(file.path()),
       file.text(),
-      (line, _) => promised.add_line(line, held.titles),
+      (line, place) => if not promised.add_line(line, held.titles) {
+        warnings.push(place.covers_nothing())
+      },
     )
   }
 
@@ -248,16 +261,18 @@ fn build_register(inputs: [cli.FileOrDash], options: BuildOptions) {
     each_build_line(
       io.reader(file.path()),
       file.text(),
-      (line, _) => promised.add_exception(line, held.titles),
+      (line, place) => if not promised.add_exception(line, held.titles) {
+        warnings.push(place.covers_nothing())
+      },
     )
   }
 
   if has_wrong_names { fail WrongNames {} }
-  save_build(options.out, build.build(held, promised, options.depth), members)
+  save_build(options.out, build.build(held, promised, options.depth), members, warnings)
 }
 
 // Other runs only wait from here, and whatever they've recorded by now is kept.
-fn save_build(out: cli.File, built: [u8], members: Set<List<u8>>?) {
+fn save_build(out: cli.File, built: [u8], members: Set<List<u8>>?, input_warnings: [Text]) {
   var warnings = List<Text>()
   io.update(out.path(), contents => {
     claim if succeeds {
@@ -287,6 +302,11 @@ fn save_build(out: cli.File, built: [u8], members: Set<List<u8>>?) {
     }
   }
 
+  warn(input_warnings)
+  warn(warnings)
+}
+
+fn warn(warnings: [Text]) {
   // Some of these have tabs, which `report` would escape.
   for some_lines in warnings.chunks(1000) {
     io.print_error(some_lines.map(line => "lastcopies: {line}").join("\n"))

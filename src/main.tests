@@ -159,7 +159,8 @@ test "a byte-order mark where two files were joined isn't part of a title" with 
   with_register(() => {
     write_file("joined", "\u{feff}Cell\t1\tYale\n\u{feff}\r\n\u{feff}Cell\t1\tDuke,Rice\n")
     write_file("promised", "Cell\t9\t1\n\u{feff}Cell\t*\t2\n")
-    expect run_command("build joined --minimum 0 --promises promised -o reg") == CommandResult {}
+    expect run_command("build joined --minimum 0 --promises promised -o reg")
+      == CommandResult { stderr: "lastcopies: promised:1: covers no listed volume\n" }
     expect run_command("dump reg").stdout == "Cell\t1\tDuke,Rice,Yale\n"
     expect run_command("check reg -", input: "\n\u{feff}Cell\t1\tDuke\nCell\t1\tYale\n").stdout
       == "Cell\t1\tDuke\tapproved\nCell\t1\tYale\trefused\tit's needed for the minimum of 2\n"

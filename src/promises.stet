@@ -64,16 +64,19 @@ pub fn Promises.new(everywhere: u32) -> Promises {
   Promises { everywhere, by_title: Map(), exceptions: Map() }
 }
 
-pub fn Promises.add_line(edit self, line: [u8], titles: [Title]) {
+// This and `add_exception` return whether the line covers a listed volume. It's kept either way.
+pub fn Promises.add_line(edit self, line: [u8], titles: [Title]) -> Bool {
   claim @everywhere == old @everywhere, identical(@exceptions, old @exceptions)
   claim if succeeds { is_added(line, titles, old @by_title, @by_title) }
+  claim if succeeds and are_listed_in_order(titles) { result == covers_any(line, titles) }
 
   add(edit @by_title, line, titles)
 }
 
-pub fn Promises.add_exception(edit self, line: [u8], titles: [Title]) {
+pub fn Promises.add_exception(edit self, line: [u8], titles: [Title]) -> Bool {
   claim @everywhere == old @everywhere, identical(@by_title, old @by_title)
   claim if succeeds { is_added(line, titles, old @exceptions, @exceptions) }
+  claim if succeeds and are_listed_in_order(titles) { result == covers_any(line, titles) }
 
   add(edit @exceptions, line, titles)
 }
@@ -94,8 +97,22 @@ spec fn is_added(
   }
 }
 
-fn add(edit by_title: Map<Int, List<Promise>>, line: [u8], titles: [Title]) {
+// This is true of the titles in any holdings.
+spec fn are_listed_in_order(titles: [Title]) -> Bool {
+  every j in 0..titles.size, i in 0..j { titles[i].name < titles[j].name }
+    and every title in titles { title.volumes.is_sorted_by(volume => volume.number) }
+}
+
+// Whether a line covers one of the volumes that are listed for the title that it names.
+spec fn covers_any(line: [u8], titles: [Title]) -> Bool {
+  parse(line) returns (name, promise) and any title in titles {
+    title.name == name.bytes and any volume in title.volumes { covers(promise, volume.number) }
+  }
+}
+
+fn add(edit by_title: Map<Int, List<Promise>>, line: [u8], titles: [Title]) -> Bool {
   claim if succeeds { is_added(line, titles, old by_title, by_title) }
+  claim if succeeds and are_listed_in_order(titles) { result == covers_any(line, titles) }
 
   (name, promise) = parse(line)
 
@@ -106,6 +123,8 @@ fn add(edit by_title: Map<Int, List<Promise>>, line: [u8], titles: [Title]) {
   }
 
   by_title.get_or_insert(index, []).push(promise)
+  (start, end) = covered(titles[index].volumes, promise)
+  start < end
 }
 
 fn parse(line: [u8]) -> (Str, Promise) {

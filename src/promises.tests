@@ -11,8 +11,8 @@ fn minimums_under(everywhere: u32, lines: [Str], exceptions: [Str] = []) -> List
   ]
 
   var promises = Promises.new(everywhere)
-  for line in lines { promises.add_line(line, titles) }
-  for line in exceptions { promises.add_exception(line, titles) }
+  for line in lines { _ = promises.add_line(line, titles) }
+  for line in exceptions { _ = promises.add_exception(line, titles) }
   promises.minimums(titles, 0) + promises.minimums(titles, 1)
 }
 

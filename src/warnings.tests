@@ -22,7 +22,7 @@ fn with_register(scene: fn()) {
   })
 }
 
-fn said(messages: [Str], exit_code: Int = 0) -> CommandResult {
+fn said(messages: [Text], exit_code: Int = 0) -> CommandResult {
   CommandResult { exit_code, stderr: messages.map(message => "lastcopies: {message}\n").join("") }
 }
 
@@ -69,6 +69,54 @@ test "a promise or an exception that covers no listed volume is named" with scen
     expect run_command("{build} --exceptions e --promises p")
       == said([uncovering("p:2"), uncovering("e:3")])
     expect run_command("who r Cell 2").stdout == "3 copies, minimum 3\nBrown\nDuke\nYale\n"
+  })
+}
+
+test "a file's name can't make a warning pass for a request" with scenarios {
+  with_register(() => {
+    write_file("p\tCell\t1\tYale\n", "Cell\t*\t3\nCell\t99\t3\n")
+    expect run_command("{build} --promises 'p\tCell\t1\tYale\n'")
+      == said([uncovering(`p\u{9}Cell\u{9}1\u{9}Yale\x0a:2`)])
+  })
+}
+
+// This build has a warning of each kind.
+const risky_build = "build held --minimum 2 --promises risky -o r"
+
+const its_warnings: List<Text> = [
+  "risky:2: covers no listed volume",
+  "minimums lowered: 3, first \"Cell\" 2",
+  "below its minimum of 3, with this withdrawal pending:\tCell\t1\tYale",
+]
+
+fn with_risks(scene: fn()) {
+  with_register(() => {
+    expect run_command("withdraw r -", input: "Cell\t1\tYale\n").exit_code == 0
+    write_file("risky", "Cell\t1\t3\nCell\t12-20\t3\n")
+    scene()
+  })
+}
+
+test "the warnings come in order" with scenarios {
+  with_risks(() => { expect run_command(risky_build) == said(its_warnings) })
+}
+
+test "a refused build prints no warning" with scenarios {
+  with_risks(() => {
+    write_file("e", "Mind\t1\t1\n")
+    expect run_command("{risky_build} --exceptions e")
+      == said(["e:1: the holdings have no title \"Mind\""], exit_code: 2)
+
+    write_file("held", "{held}Cell\t1\tDUKE\n")
+    expect run_command(risky_build) == said(
+      ["held:6: \"DUKE\" and \"Duke\" look like one library, so spell them alike"],
+      exit_code: 2,
+    )
+
+    write_file("held", held.replace("Yale", "Rice"))
+    advice = "so correct the name or cancel its pending withdrawals"
+    expect run_command(risky_build)
+      == said(["the holdings have no library \"Yale\", {advice}"], exit_code: 2)
   })
 }
 

@@ -89,7 +89,13 @@ test -z "$("$PROGRAM" withdrawals shared.lcr)"
 
 # README.md's way to turn a build's warnings into requests leaves out those that aren't requests.
 printf 'Cell\t1\tYale\n' | "$PROGRAM" withdraw first.lcr -
+printf 'Cell\t2\t2\n' >> promised
 "$PROGRAM" build held --minimum 0 --promises promised --out first.lcr 2> warnings
+grep -q 'promised:2: covers no listed volume' warnings
 grep -q 'minimums lowered: 1, first "Cell" 3' warnings
 cut -s -f 2- warnings | "$PROGRAM" cancel first.lcr - > cancelled
 printf 'Cell\t1\tYale\tcancelled\n' | diff - cancelled
+
+# A build that's written directly warns too.
+"$PROGRAM" build held --minimum 0 --promises promised --out /dev/null 2> warnings
+echo 'lastcopies: promised:2: covers no listed volume' | diff - warnings

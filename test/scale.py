@@ -137,7 +137,7 @@ def check_records(verdicts, shelves, lowered):
 def main(wanted_volumes):
     packages = [some_libraries(int(2 * 40 ** rng.random())) for _ in range(2000)]
     gaps, library_gaps, requests, shelves, minimums = [], [], [], {}, {}
-    exceptions, lowered = [], []
+    exceptions, lowered, idle_promises, idle_exceptions = [], [], [], []
     volumes = copies = titles = 0
     with open("held", "w") as held, open("promised", "w") as promised:
         while volumes < wanted_volumes:
@@ -157,12 +157,17 @@ def main(wanted_volumes):
 
             promise = rng.randrange(12)
             promised.write(f"{title}\t5-20\t{promise}\n")
+            if run.keys().isdisjoint(range(5, 21)):
+                idle_promises.append(f"promised:{titles}")
             volume = rng.choice(list(run))
             shelves[title, volume] = set(run[volume])
 
             # Every tenth title has two exceptions, which overlap each other and its promise.
             excepted = [] if titles % 10 else [(1, 12, titles % 3), (8, 30, titles % 7)]
-            exceptions += [f"{title}\t{first}-{last}\t{n}\n" for first, last, n in excepted]
+            for first, last, n in excepted:
+                exceptions.append(f"{title}\t{first}-{last}\t{n}\n")
+                if run.keys().isdisjoint(range(first, last + 1)):
+                    idle_exceptions.append(f"excepted:{len(exceptions)}")
             minimums[title, volume] = minimum_for(volume, promise, excepted)
             lowered += [(title, n) for n in run if minimum_for(n, promise, excepted) > MINIMUM + 1]
             requests += [(title, volume, library) for library in run[volume] + ["L001"]]
@@ -170,7 +175,9 @@ def main(wanted_volumes):
     with open("excepted", "w") as file:
         file.writelines(exceptions)
 
-    lastcopies("build", "held", *RULES, "-o", "reg")
+    assert lastcopies("build", "held", *RULES, "-o", "reg") == [
+        f"lastcopies: {place}: covers no listed volume" for place in idle_promises + idle_exceptions
+    ]
     lastcopies("stats", "reg")
     stats = {name: int(n) for name, n in (line.split("\t") for line in printed().splitlines())}
     size = os.path.getsize("reg")
