@@ -5,9 +5,11 @@ import os
 import random
 import subprocess
 import time
+import zlib
 
-VOLUMES = 500_000
+VOLUMES = range(500_000)
 OWNERS = "Brown Chicago Columbia Cornell Dartmouth Duke Harvard MIT Penn Princeton Stanford Yale".split()
+MANY = OWNERS + [f"{name} Law" for name in OWNERS]
 
 # A build takes about a second, or eight minutes if its time is quadratic.
 MOST_SECONDS = 30
@@ -31,6 +33,32 @@ def build(name, lines):
     return f"{name}.lcr"
 
 
-tidy = build("tidy", ((i, OWNERS) for i in range(VOLUMES)))
-mixed = build("mixed", ((i, shuffled(OWNERS)) for i in range(VOLUMES)))
-assert filecmp.cmp(tidy, mixed, shallow=False)
+def in_two_runs():
+    """One set of many owners, as two sorted lists that were joined."""
+    owners = shuffled(MANY)
+    return sorted(owners[:12]) + sorted(owners[12:])
+
+
+def in_two_lines(volume):
+    owners = shuffled(OWNERS)
+    return [(volume, owners[:10]), (volume, owners[8:])]
+
+
+def check_same(owners, **untidy):
+    tidy = build("tidy", ((i, owners) for i in VOLUMES))
+    for name, lines in untidy.items():
+        assert filecmp.cmp(tidy, build(name, lines), shallow=False), name
+
+
+check_same(
+    OWNERS,
+    mixed=((i, shuffled(OWNERS)) for i in VOLUMES),
+    repeated=((i, shuffled(OWNERS + OWNERS[:2])) for i in VOLUMES),
+    scattered=shuffled(line for i in VOLUMES for line in in_two_lines(i)),
+)
+check_same(MANY, joined=((i, in_two_runs()) for i in VOLUMES))
+
+# How sets are looked up also shapes the tree, so this one is compared with an earlier version's.
+varied = ((i, shuffled(n for k, n in enumerate(MANY) if i**3 % 65521 >> k & 1)) for i in range(20_000))
+with open(build("varied", varied), "rb") as saved:
+    assert zlib.adler32(saved.read()) == 0x2076993a
