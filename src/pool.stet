@@ -65,11 +65,11 @@ pub fn Pool.add(edit self, list: [Library]) -> SetNumber {
 }
 
 // Calls `visit` with each set that seems to be this one less a single owner. It goes by tags alone,
-// so a few of them are unrelated.
+// so a few of them are unrelated, and it only finds sets whose owners are in order.
 pub inline fn Pool.each_with_one_less(self, set: Size, visit: fn(SetNumber)) {
   tag = tag_of(@owners(set))
   for library in @owners(set) {
-    if @find(tag -% library_tag(library), _ => true) is some(smaller) { visit(smaller) }
+    if @find(tag -% hash(library), _ => true) is some(smaller) { visit(smaller) }
   }
 }
 
@@ -92,11 +92,19 @@ fn place(edit slots: [u64], slot: u64) {
   slots[at] = slot
 }
 
-// A set's tag is the sum of its owners' tags, so taking one owner out is a subtraction.
+// If the owners are in order, the tag is the sum of their hashes, so taking one out is a
+// subtraction. A line may have them in any order, and those lists mustn't all share a tag. So
+// wherever the order breaks, the sum so far is hashed too. Sorting every line would slow down the
+// tidy ones.
 fn tag_of(list: [Library]) -> u32 {
-  var tag = u32(0)
-  for library in list { tag = tag +% library_tag(library) }
+  var tag = u32(0), previous: Library = 0
+  for library in list {
+    if library < previous { tag = hash(tag) }
+    tag = tag +% hash(library)
+    previous = library
+  }
+
   tag
 }
 
-fn library_tag(library: Library) -> u32 { u32.wrap(splitmix.mix(u64(library) + 1)) }
+fn hash(number: u32) -> u32 { u32.wrap(splitmix.mix(u64(number) + 1)) }

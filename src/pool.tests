@@ -31,6 +31,7 @@ type Disorder = shuffled | two_sorted_runs | few_swaps | repeats
 
 fn Disorder.draw(self, size: Size, edit rng: random.Rng) -> List<Library> {
   var list = List.filled_by(size, i => Library(i))
+  if list.is_empty() { return list }
   match self {
     :shuffled => rng.shuffle(edit list)
     :two_sorted_runs => {
