@@ -1,5 +1,7 @@
 // Runs builds that have something to warn of.
-import server/scenarios { CommandResult, run_command, start_command, wait, write_file }
+import server/scenarios {
+  CommandResult, run_command, set_disk_fault, start_command, wait, write_file,
+}
 import ./main
 
 const held = """
@@ -117,6 +119,24 @@ test "a refused build prints no warning" with scenarios {
     advice = "so correct the name or cancel its pending withdrawals"
     expect run_command(risky_build)
       == said(["the holdings have no library \"Yale\", {advice}"], exit_code: 2)
+  })
+}
+
+const disk_error = "r: the system reported an error"
+const may_have_changed = ", and the register may have changed"
+
+test "a build says so if the disk fails once its register is in place, and warns" with scenarios {
+  with_risks(() => {
+    set_disk_fault(:error_after(0))
+    expect run_command(risky_build) == said([disk_error], exit_code: 2)
+    set_disk_fault(:ok)
+    expect run_command("who r Cell 2").stdout.starts_with("3 copies, minimum 3\n")
+
+    set_disk_fault(:error_after(1))
+    expect run_command(risky_build)
+      == said(its_warnings + [disk_error + may_have_changed], exit_code: 2)
+    set_disk_fault(:ok)
+    expect run_command("who r Cell 2").stdout.starts_with("3 copies, minimum 2\n")
   })
 }
 
