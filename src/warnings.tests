@@ -1,6 +1,7 @@
 // Runs builds that have something to warn of.
 import server/scenarios {
-  CommandResult, run_command, set_disk_fault, start_command, wait, write_file,
+  CommandResult, main_host, read_file_bytes, remove_file, run_command, set_disk_fault,
+  start_command, wait, write_file,
 }
 import ./main
 
@@ -137,6 +138,59 @@ test "a build says so if the disk fails once its register is in place, and warns
       == said(its_warnings + [disk_error + may_have_changed], exit_code: 2)
     set_disk_fault(:ok)
     expect run_command("who r Cell 2").stdout.starts_with("3 copies, minimum 2\n")
+  })
+}
+
+// Every way to change `r`, and how many of `its_warnings` each has.
+table Changer      | command: Str   | input: Str          | warning_count: Size {
+  rebuild          | risky_build    | ""                  | 3
+  first_build      | risky_build    | ""                  | 1
+  build_over_empty | risky_build    | ""                  | 1
+  withdraw         | "withdraw r -" | "Nature\t1\tDuke\n" | 0
+  cancel           | "cancel r -"   | "Cell\t1\tYale\n"   | 0
+}
+
+// No command makes as many file calls as this.
+const enough_calls = 90
+
+test "wherever the disk fails, the register is as it was or the command says otherwise"
+    with scenarios {
+  set_time_limit(120s)
+
+  // The disk fails just once, or from then on.
+  (changer, failure_count) = (each(Changer.all), each(1, enough_calls))
+  with_risks(() => {
+    write_file("held", "{held}Nature\t1\tDuke\n")
+    expect run_command("{build} --promises p") == CommandResult {}
+    before = match changer {
+      :first_build => none
+      :build_over_empty => some(List<u8>())
+      else => read_file_bytes("r")
+    }
+
+    for good_calls in 0..=enough_calls {
+      write_file("r", before else [])
+      if before is none { remove_file("r") }
+
+      failures = [good_calls] + List.filled(failure_count - 1, 0)
+      main_host().edit_disk(disk => { disk.failing_calls = failures })
+      ended = run_command(changer.command, input: changer.input)
+      main_host().edit_disk(disk => { disk.failing_calls = [] })
+
+      warnings = its_warnings[..changer.warning_count]
+      if ended.exit_code == 0 or good_calls == enough_calls {
+        expect (ended.exit_code, ended.stderr) == (0, said(warnings).stderr)
+        expect read_file_bytes("r") != before
+      } else if ended.stderr.ends_with("{may_have_changed}\n") {
+        expect ended == said(warnings + [disk_error + may_have_changed], exit_code: 2)
+
+        // If the disk still answers, a failure that changed nothing isn't reported like this.
+        expect failure_count > 1 or read_file_bytes("r") != before
+      } else {
+        expect (ended.exit_code, ended.stdout, ended.stderr.lines().size) == (2, "", 1)
+        expect (good_calls, read_file_bytes("r") == before) == (good_calls, true)
+      }
+    }
   })
 }
 

@@ -99,3 +99,12 @@ printf 'Cell\t1\tYale\tcancelled\n' | diff - cancelled
 # A build that's written directly warns too.
 "$PROGRAM" build held --minimum 0 --promises promised --out /dev/null 2> warnings
 echo 'lastcopies: promised:2: covers no listed volume' | diff - warnings
+
+# If it stops partway, it says so, unless there's no file that could have changed.
+seq -f 'Journal %g	1	Yale' 500 > long
+(
+  trap '' XFSZ
+  ulimit -f 2
+  refused 'too large, and the register may have changed$' long --minimum 1 --out /dev/stdout > part.lcr
+)
+refused '/dev/full: the disk is full$' long --minimum 1 --out /dev/full
