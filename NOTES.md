@@ -9,7 +9,7 @@ None.
 3. Every owner list reads back exactly, less the copies that are recorded as withdrawn.
 4. Rebuilding an owner list never follows more links than the chosen depth limit.
 5. No volume is given a lower minimum than was promised for it, even by an exception.
-6. A damaged register is refused, even as a build's output, and a build that fails leaves the old register as it was.
+6. A damaged register is refused, even as a build's output, and a build that exits with 2 has left the register as it was, or says that it may have changed.
 7. With a list of members, nobody but a member is ever counted as a copy.
 8. A build never replaces a file that has something other than a register in it.
 9. A build that's refused leaves every file as it was.
@@ -35,6 +35,7 @@ None.
 - A build is refused if a record that's pending in the old register has a title that the new holdings lack, or a library that's in neither those holdings nor the list of members. Each such name gets one line, titles first. They're only looked for once the inputs have no other mistake. A done record guards no name, since a title or a library that's gone for good mustn't block every later build.
 - After it has saved, a build names each pending record of every volume that's below its minimum, on standard error, whether or not an earlier build did. Each line is a message, a tab and the request.
 - A build's warnings go to standard error after the save, and a refused build prints none. The promises and then the exceptions that cover no listed volume come first, then the lowered minimums, and then the pending records. Only those last have a tab: one in a file's name is escaped.
+- If a save fails, the command looks at the register again. If that has changed, even by another run or by part of a write to `-o /dev/stdout`, or if the disk no longer answers, the error ends with `and the register may have changed`. A build then prints its warnings before that error. After any other failure it prints none.
 - A minimum counts as lowered whatever the reason, and even if nobody holds the volume. A volume that only one of the two registers lists doesn't count, so neither does one that was renumbered or whose title was respelled.
 - Names are UTF-8 with no control characters, and are matched exactly once the ASCII spaces around them are dropped. A library's name has no comma.
 - A build is refused if two titles, or two libraries' names, differ only in case, the kind or number of spaces, invisible characters, apostrophes and quotation marks, the kind of dash, or how a letter or an accent was typed. One library would count as two copies, and half of a title would be without its promises. They aren't merged, so two journals whose titles differ only like that need a qualifier.

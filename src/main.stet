@@ -25,7 +25,7 @@ claim never uses io.update except [save_build, change_records]
 claim never uses io.save except [save_build]
 
 // What a build saves is all that a finished build returned.
-claim before save_build(_, bytes, _) { last build.build returned file and bytes == file }
+claim before save_build(_, bytes, _, _) { last build.build returned file and bytes == file }
 claim before io.save(_, bytes) { last build.build returned file and bytes == file }
 
 // A direct write never goes to a file that had anything in it when the build last looked.
@@ -83,6 +83,10 @@ data Problem { message: Text }
 
 // A build found names that have to be corrected, and has reported each of them.
 data WrongNames {}
+
+// A save failed, and the register isn't known to be as it was. Putting the old one back isn't safe,
+// since the new one may be another run's, with approvals that it has printed.
+data MayHaveChanged { cause: io.Error }
 
 // Reads a file of requests, or standard input if there's no file. Nothing is decided unless every
 // line can be read, since a skipped one would lose its priority.
@@ -268,12 +272,27 @@ fn build_register(inputs: [cli.FileOrDash], options: BuildOptions) {
   }
 
   if has_wrong_names { fail WrongNames {} }
-  save_build(options.out, build.build(held, promised, options.depth), members, warnings)
+  save_and_warn(options.out, build.build(held, promised, options.depth), members, warnings)
+}
+
+fn save_and_warn(out: cli.File, built: [u8], members: Set<List<u8>>?, input_warnings: [Text]) {
+  var warnings = List<Text>(), doubt: MayHaveChanged? = none
+  save_build(out, built, members, edit warnings) catch MayHaveChanged(e) { doubt = e }
+  warn(input_warnings)
+  warn(warnings)
+  if doubt is some(e) { fail e }
+}
+
+fn warn(warnings: [Text]) {
+  // Some of these have tabs, which `report` would escape.
+  for some_lines in warnings.chunks(1000) {
+    io.print_error(some_lines.map(line => "lastcopies: {line}").join("\n"))
+  }
 }
 
 // Other runs only wait from here, and whatever they've recorded by now is kept.
-fn save_build(out: cli.File, built: [u8], members: Set<List<u8>>?, input_warnings: [Text]) {
-  var warnings = List<Text>()
+fn save_build(out: cli.File, built: [u8], members: Set<List<u8>>?, edit warnings: List<Text>) {
+  var is_ready = false, seen: io.Stat? = none
   io.update(out.path(), contents => {
     claim if succeeds {
       last changes.rebuild(replaced, fresh, _) returned rebuilt
@@ -284,6 +303,8 @@ fn save_build(out: cli.File, built: [u8], members: Set<List<u8>>?, input_warning
 
     file = changes.rebuild(contents else [], built, members)
     warnings = warnings_for(contents else [], file)
+    seen = io.stat(out.path())
+    is_ready = true
     file
   }) catch e {
     match e {
@@ -294,23 +315,20 @@ fn save_build(out: cli.File, built: [u8], members: Set<List<u8>>?, input_warning
         for name in lost.libraries { report_lost("library", name) }
         fail WrongNames {}
       }
-      io.Error(error) => if error.reason is :invalid {
+      io.Error(error) => {
+        if is_ready { confirm_unchanged(out, seen, error) }
+        if error.reason is not :invalid { fail error }
         write_directly(out, built)
-      } else {
-        fail error
       }
     }
   }
-
-  warn(input_warnings)
-  warn(warnings)
 }
 
-fn warn(warnings: [Text]) {
-  // Some of these have tabs, which `report` would escape.
-  for some_lines in warnings.chunks(1000) {
-    io.print_error(some_lines.map(line => "lastcopies: {line}").join("\n"))
-  }
+// The disk can fail once the new file is in place. So after a save has failed, this fails too
+// unless it can see that the file is still the one that was `seen` just before.
+fn confirm_unchanged(file: cli.File, seen: io.Stat?, cause: io.Error) {
+  now = io.stat(file.path()) catch _ { fail MayHaveChanged { cause } }
+  if now != seen { fail MayHaveChanged { cause } }
 }
 
 // What a build has to say if it saves `file` in place of `replaced`, which may be empty.
@@ -335,11 +353,16 @@ fn report_lost(what: Str, name: Str) {
 // A path in /dev can't be updated. A file that it leads to is written in place, without a turn.
 fn write_directly(out: cli.File, built: [u8]) {
   refuse_to_destroy(out)
-  if io.stat(out.path()) is some(stat) and stat.kind is :file and stat.size > 0 {
+  seen = io.stat(out.path())
+  if seen is some(stat) and stat.kind is :file and stat.size > 0 {
     fail wont_replace(out, "this register isn't given by its own name")
   }
 
-  io.save(out.path(), built)
+  io.save(out.path(), built) catch error {
+    is_stream = seen is some(stat) and stat.kind is not :file
+    if not is_stream { confirm_unchanged(out, seen, error) }
+    fail error
+  }
 }
 
 // Opens a register, and returns the exit code that `ask` gives for it.
@@ -470,10 +493,8 @@ fn change_records(file: cli.File, asked: cli.File?, action: Action) -> u8 {
     seen = io.stat(file.path())
     take changed.file
   }) catch io.Error(error) {
-    // The disk can fail once the new file is in place. Putting the old one back isn't safe, since
-    // the new one may be another run's, with approvals that it has printed.
-    if seen is none or io.stat(file.path()) == seen { fail error }
-    fail Problem { message: "{error.unquoted()}, and the register may have changed" }
+    if seen is not none { confirm_unchanged(file, seen, error) }
+    fail error
   }
 
   answer(asks, outcomes) catch e {
@@ -529,6 +550,8 @@ fn main() -> u8 {
     match e {
       Problem(problem) => report(2, problem.message)
       WrongNames(_) => 2
+      MayHaveChanged(doubt) =>
+        report(2, "{doubt.cause.unquoted()}, and the register may have changed")
       io.Error(error) => report(2, error.unquoted())
     }
   }
