@@ -276,16 +276,22 @@ fn build_register(inputs: [cli.FileOrDash], options: BuildOptions) {
 }
 
 fn save_and_warn(out: cli.File, built: [u8], members: Set<List<u8>>?, input_warnings: [Text]) {
+  // The warnings are printed just if the register was saved, or may have been.
+  claim (warn called) == (succeeds or fails MayHaveChanged)
+  claim after save_build(_, _, _, found) returned _ { warn(input_warnings, found) called }
+  claim before warn(_, _) {
+    save_build returned _ or save_build failed MayHaveChanged { .. }
+  }
+
   var warnings = List<Text>(), doubt: MayHaveChanged? = none
   save_build(out, built, members, edit warnings) catch MayHaveChanged(e) { doubt = e }
-  warn(input_warnings)
-  warn(warnings)
+  warn(input_warnings, warnings)
   if doubt is some(e) { fail e }
 }
 
-fn warn(warnings: [Text]) {
+fn warn(of_inputs: [Text], of_register: [Text]) {
   // Some of these have tabs, which `report` would escape.
-  for some_lines in warnings.chunks(1000) {
+  for some_lines in of_inputs.chunks(1000).list() + of_register.chunks(1000).list() {
     io.print_error(some_lines.map(line => "lastcopies: {line}").join("\n"))
   }
 }
@@ -299,6 +305,14 @@ fn save_build(out: cli.File, built: [u8], members: Set<List<u8>>?, edit warnings
         and replaced == (contents else [])
         and fresh == built
         and result == rebuilt
+    }
+
+    // The warnings are about the very file that's replaced, and the one that takes its place.
+    claim if succeeds {
+      last warnings_for(replaced, saved) returned lines
+        and replaced == (contents else [])
+        and saved == result
+        and warnings == lines
     }
 
     file = changes.rebuild(contents else [], built, members)
@@ -333,6 +347,12 @@ fn confirm_unchanged(file: cli.File, seen: io.Stat?, cause: io.Error) {
 
 // What a build has to say if it saves `file` in place of `replaced`, which may be empty.
 fn warnings_for(replaced: [u8], file: [u8]) -> List<Text> {
+  claim if succeeds and not replaced.is_empty() {
+    if lowered.warning(register.open(replaced), register.open(file)) is some(line) {
+      result.first() == line
+    }
+  }
+
   saved = register.open(file)
   var lines = List<Text>()
   if not replaced.is_empty() and lowered.warning(register.open(replaced), saved) is some(line) {
