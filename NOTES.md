@@ -1,7 +1,7 @@
 # Notes
 
 ## Open questions about the spec
-None.
+- **Should a build warn of volumes that it no longer lists?** It only compares the minimums of volumes that both registers list. So if one build lacks a volume, and the next has it again without its promise, neither says that its minimum was lowered.
 
 ## Rules that must always hold
 1. The approved withdrawals, taken together, never leave a volume below its minimum, however many runs of `withdraw` there are, even at once. A volume that's already below it loses nothing.
@@ -17,7 +17,7 @@ None.
 11. `withdraw` never prints an approval that isn't saved.
 12. Commands that change one register at the same time act as if they'd run one after another. A crash leaves all of a command's changes or none.
 13. A volume that no exception covers has the minimum that it would have with no exceptions at all.
-14. A build without `--exceptions` saves the same register as it did before there was such an option.
+14. A build that's accepted saves the same bytes as it did in earlier versions. Without `--exceptions`, that includes those from before there was such an option.
 15. No build lowers a volume's minimum in the register that it replaces without saying so, unless it's killed first.
 
 ## Other rules
