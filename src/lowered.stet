@@ -33,8 +33,6 @@ pub fn warning(before: Register, after: Register) -> Text? {
     if has_sound_volumes(after) {
       by_title[title].has(number) == is_lowered(before, after, title, number)
     }
-  } by {
-    prove volumes_of(before, after, title) returns found and found == by_title[title]
   }
 
   first = try by_title.find_where(numbers => not numbers.is_empty())
