@@ -398,6 +398,27 @@ test "a build goes ahead just if no file is in two roles, however it's named" (
   })
 }
 
+test "if a file has several roles, the first clash that a build comes to is reported"
+    with scenarios {
+  overwritten = "the register would overwrite this input"
+  with_register(() => {
+    write_file("e", "Cell\t1\t1\n")
+    for (arguments, message) in [
+      ("e --promises ./e --exceptions ././e -o e", "./e: {overwritten}"),
+      ("e --promises promised --exceptions ./e -o e", "./e: {overwritten}"),
+      ("e --promises ./e --exceptions ././e -o reg", "././e: the exceptions can't be promises too"),
+      ("held --members gone --promises e -o e", "e: {overwritten}"),
+
+      // Holdings are only compared once the inputs before them have been read.
+      ("e --members gone --promises e -o reg", "gone: no such file or folder"),
+      ("gone e --promises e -o reg", "gone: no such file or folder"),
+      ("e held --exceptions ./e -o held", "e: the exceptions can't be holdings too"),
+    ] {
+      expect run_command("build {arguments} --minimum 1") == refused(message)
+    }
+  })
+}
+
 test "a volume can't escape its promise under another spelling of its title" with scenarios {
   with_register(() => {
     write_file("promised", "Cell\t*\t3\n")

@@ -115,7 +115,8 @@ test "a build won't replace a damaged register, and one to an empty file has no 
     file = read_file_bytes("r") else panic("no register")
     var flipped = copy file
     flipped[file.size / 2] ^= 1
-    for damaged in [flipped[..], file[..file.size - 1], file[..8]] {
+    other = "LASTCOP\u{2}and then something else".bytes
+    for damaged in [flipped[..], file[..file.size - 1], file[..8], other] {
       write_file("r", damaged)
       expect_refusal("build held {options}", [
         "r: the register is damaged, so a build won't replace it",
@@ -364,5 +365,52 @@ test "a run says so if the disk fails once its records are in place" with scenar
 
     set_disk_fault(:ok)
     expect run_command("withdrawals r").stdout == if good_syncs == 0 { "" } else { all_records }
+  })
+}
+
+test "a register of whole sets, with a huge gap, gives one library's gaps and records"
+    with scenarios {
+  verdicts = """
+    Cell\t3\tYale\tapproved
+    Cell\t2\tYale\tapproved
+    Cell\t1\tBrown\tapproved
+    Cell\t4\tYale\trefused\tthe register has no such volume
+    Cell\t7\tYale\trefused\tthe library doesn't hold it
+
+    """
+
+  scenarios.run(main.main, autostart: false, () => {
+    write_file(
+      "held",
+      """
+        Cell\t1\tBrown,Duke,Yale
+        Cell\t2\tYale,Duke
+        Cell\t3\tBrown,Duke,Yale
+        Cell\t6\tYale
+        Cell\t7\t
+        Mind\t4294967295\tDuke
+        Mind\t0\tDuke,Brown
+
+        """,
+    )
+    expect run_command("build held --minimum 1 --depth 0 -o r") == CommandResult {}
+    expect_refusal(
+      "withdraw r -",
+      ["standard input:2: a request is for one library"],
+      "Cell\t1\tBrown\nCell\t2\tDuke,Yale\n",
+    )
+
+    asked = "Cell\t3\tYale\nCell\t2\tYale\nCell\t1\tBrown\nCell\t4\tYale\nCell\t7\tYale\n"
+    expect run_command("withdraw r -", input: asked)
+      == CommandResult { exit_code: 1, stdout: verdicts }
+    expect run_command("gaps r") == CommandResult { stdout: "Cell\t4-5,7\nMind\t1-4294967294\n" }
+    expect run_command("gaps r --title Cell --library Yale")
+      == CommandResult { stdout: "Cell\t2-5\n" }
+    expect run_command("withdrawals r --library Yale")
+      == CommandResult { stdout: "Cell\t2\tYale\nCell\t3\tYale\n" }
+
+    counts = "libraries\t3\ntitles\t2\nvolumes\t7\nowner sets\t6\n"
+    expect run_command("stats r")
+      == CommandResult { stdout: counts + "stored changes\t9\ndepth\t0\ndepth limit\t0\n" }
   })
 }
