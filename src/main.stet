@@ -2,21 +2,20 @@
 
 import cli
 import io
-import system
 import ./batch
 import ./build
 import ./changes { Change, LostNames }
 import ./columns { Damaged }
-import ./fields { BadLine }
 import ./holdings
+import ./inputs { read_members, read_requests }
 import ./lowered
+import ./messages { Problem, WrongNames, report, warn }
 import ./owners { Library }
 import ./promises { Promises }
 import ./register { NotARegister, Register }
 import ./reports
 import ./requests { Ask, Outcome }
 import ./shortfalls
-import ./vetting { Vetting }
 
 // A file only changes by one of the two updates, each of which says what it saves, or by a direct
 // write. So a command that fails earlier leaves the register alone.
@@ -78,65 +77,9 @@ BuildOptions is cli.Cli { out as "-o --out" }
 GapOptions is cli.Cli
 RecordOptions is cli.Cli
 
-// Why a command couldn't be carried out.
-data Problem { message: Text }
-
-// A build found names that have to be corrected, and has reported each of them.
-data WrongNames {}
-
 // A save failed, and the register isn't known to be as it was. Putting the old one back isn't safe,
 // since the new one may be another run's, with approvals that it has printed.
 data MayHaveChanged { cause: io.Error }
-
-// Reads a file of requests, or standard input if there's no file. Nothing is decided unless every
-// line can be read, since a skipped one would lose its priority.
-fn read_requests(file: cli.File?) -> List<Ask> {
-  var asks = List<Ask>()
-  each_line_of(
-    io.reader_or_stdin(file?.path()),
-    file?.text() else "standard input",
-    (line, _) => requests.add_line(edit asks, line),
-  )
-
-  asks
-}
-
-// Where a line is in a build's inputs.
-data Place { name: Str, line_number: Int }
-
-// Reports a mistake that doesn't stop the reading.
-fn Place.complain(self, reason: Str) { _ = report(2, "{@name}:{@line_number}: {reason}") }
-
-fn Place.covers_nothing(self) -> Text {
-  // In a warning, only a request may follow a tab.
-  name = "{system.unquoted_line(@name)}".replace("\t", `\u{9}`)
-  "{name}:{@line_number}: covers no listed volume"
-}
-
-// Reads one of a build's inputs. It has to have a line, since a failed export leaves none.
-fn each_build_line(take input: io.Reader, name: Str, handle: fn([u8], Place) fails BadLine) {
-  var is_empty = true
-  each_line_of(input, name, (line, line_number) => {
-    is_empty = false
-    handle(line, Place { name, line_number })
-  })
-
-  if is_empty { fail Problem { message: "{name}: this input is empty" } }
-}
-
-// Passes each line that isn't blank to `handle`, with its number.
-fn each_line_of(take input: io.Reader, name: Str, handle: fn([u8], Int) fails BadLine) {
-  var line_number = 0
-  input.each_line(line => {
-    line_number += 1
-
-    // Files that were joined by `cat` have a byte-order mark where each one began.
-    unmarked = line.strip_prefix("\u{feff}") else line
-    if not unmarked.trim().is_empty() { handle(unmarked, line_number) }
-  }) catch BadLine(bad) {
-    fail Problem { message: "{name}:{line_number}: {bad.reason}" }
-  }
-}
 
 // Opens holdings, unless an option names the same file. Standard input may be redirected from one.
 fn open_holdings(input: cli.FileOrDash, options: BuildOptions) -> io.Reader {
@@ -192,21 +135,7 @@ fn wont_replace(out: cli.File, reason: Str) -> Problem {
   Problem { message: "{out.text()}: {reason}, so a build won't replace it" }
 }
 
-fn read_members(members: cli.File?) -> Vetting {
-  claim if succeeds { (result.members is none) == (members is none) }
-
-  file = members else return Vetting.without_list()
-  var vetting = Vetting.with_list()
-  each_build_line(
-    io.reader(file.path()),
-    file.text(),
-    (line, place) => vetting.add_member(line, reason => place.complain(reason)),
-  )
-
-  vetting
-}
-
-fn build_register(inputs: [cli.FileOrDash], options: BuildOptions) {
+fn build_register(held_files: [cli.FileOrDash], options: BuildOptions) {
   claim before build.build(_, promises, depth_limit) {
     promises.everywhere == options.minimum and depth_limit == options.depth
   }
@@ -237,10 +166,10 @@ fn build_register(inputs: [cli.FileOrDash], options: BuildOptions) {
   }
 
   var reader = holdings.Reader.new(read_members(options.members))
-  for input in inputs {
-    each_build_line(
+  for input in held_files {
+    inputs.each_build_line(
       open_holdings(input, options),
-      input.file()?.text() else "standard input",
+      inputs.name_of(input.file()),
       (line, place) => reader.add_line(line, reason => place.complain(reason)),
     )
   }
@@ -252,23 +181,11 @@ fn build_register(inputs: [cli.FileOrDash], options: BuildOptions) {
 
   var promised = Promises.new(options.minimum), warnings = List<Text>()
   if options.promises is some(file) {
-    each_build_line(
-      io.reader(file.path()),
-      file.text(),
-      (line, place) => if not promised.add_line(line, held.titles) {
-        warnings.push(place.covers_nothing())
-      },
-    )
+    warnings.append(inputs.read_minimums(file, line => promised.add_line(line, held.titles)))
   }
 
   if options.exceptions is some(file) {
-    each_build_line(
-      io.reader(file.path()),
-      file.text(),
-      (line, place) => if not promised.add_exception(line, held.titles) {
-        warnings.push(place.covers_nothing())
-      },
-    )
+    warnings.append(inputs.read_minimums(file, line => promised.add_exception(line, held.titles)))
   }
 
   if has_wrong_names { fail WrongNames {} }
@@ -287,13 +204,6 @@ fn save_and_warn(out: cli.File, built: [u8], members: Set<List<u8>>?, input_warn
   save_build(out, built, members, edit warnings) catch MayHaveChanged(e) { doubt = e }
   warn(input_warnings, warnings)
   if doubt is some(e) { fail e }
-}
-
-fn warn(of_inputs: [Text], of_register: [Text]) {
-  // Some of these have tabs, which `report` would escape.
-  for some_lines in of_inputs.chunks(1000).list() + of_register.chunks(1000).list() {
-    io.print_error(some_lines.map(line => "lastcopies: {line}").join("\n"))
-  }
 }
 
 // Other runs only wait from here, and whatever they've recorded by now is kept.
@@ -364,9 +274,8 @@ fn warnings_for(replaced: [u8], file: [u8]) -> List<Text> {
 }
 
 fn report_lost(what: Str, name: Str) {
-  _ = report(
-    2,
-    "the holdings have no {what} \"{name}\", so correct the name or cancel its pending withdrawals",
+  messages.say(
+    "the holdings have no {what} \"{name}\", so correct the name or cancel its pending withdrawals"
   )
 }
 
@@ -537,8 +446,8 @@ fn run(command: Command) -> u8 {
     <= if command is :build(_, _) | :withdraw(_, _) | :cancel(_, _) { 1 } else { 0 }
 
   match command {
-    :build(inputs, options) => {
-      build_register(inputs, options)
+    :build(held_files, options) => {
+      build_register(held_files, options)
       0
     }
     :who(file, title, volume) => consult(file, stored => who(stored, title, volume))
@@ -556,10 +465,6 @@ fn run(command: Command) -> u8 {
       0
     })
   }
-}
-
-fn report(exit_code: u8, message: Str) -> u8 {
-  io.report(exit_code, "lastcopies: {system.unquoted_line(message)}")
 }
 
 fn report_unknown(what: Str, name: Str) -> u8 { report(1, "the register has no {what} \"{name}\"") }
