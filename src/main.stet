@@ -15,6 +15,7 @@ import ./promises { Promises }
 import ./register { NotARegister, Register }
 import ./reports
 import ./requests { Ask, Outcome }
+import ./roles { Roles }
 import ./shortfalls
 
 // A file only changes by one of the two updates, each of which says what it saves, or by a direct
@@ -81,44 +82,6 @@ RecordOptions is cli.Cli
 // since the new one may be another run's, with approvals that it has printed.
 data MayHaveChanged { cause: io.Error }
 
-// Opens holdings, unless an option names the same file. Standard input may be redirected from one.
-fn open_holdings(input: cli.FileOrDash, options: BuildOptions) -> io.Reader {
-  if input.file() is some(named) {
-    refuse_other_roles(named.text(), options, other => io.is_same_file(named.path(), other.path()))
-    return io.reader(named.path())
-  }
-
-  file = io.open_stdin() else return io.stdin()
-  refuse_other_roles(
-    "standard input",
-    options,
-    other => io.stat(other.path()) is some(stat) and stat.is_same_file(file.stat()),
-  )
-
-  file.into_reader()
-}
-
-fn refuse_other_roles(
-  name: Str,
-  options: BuildOptions,
-  is_same: fn(cli.File) -> Bool fails io.Error,
-) {
-  if is_same(options.out) { fail overwritten(name) }
-
-  // A promise's minimum would be read as a library's name, and so count as a copy.
-  if options.promises is some(file) and is_same(file) {
-    fail Problem { message: "{name}: the promises can't be holdings too" }
-  }
-
-  if options.exceptions is some(file) and is_same(file) {
-    fail Problem { message: "{name}: the exceptions can't be holdings too" }
-  }
-}
-
-fn overwritten(name: Str) -> Problem {
-  Problem { message: "{name}: the register would overwrite this input" }
-}
-
 // Fails if the output is a file that has anything but a register in it, or that can't be read.
 fn refuse_to_destroy(out: cli.File) {
   stat = io.stat(out.path()) else return
@@ -154,21 +117,11 @@ fn build_register(held_files: [cli.FileOrDash], options: BuildOptions) {
         and every library in held.libraries { listed.has(library) }
   }
 
-  if options.promises is some(file) and io.is_same_file(file.path(), options.out.path()) {
-    fail overwritten(file.text())
-  }
-
-  if options.exceptions is some(file) {
-    if io.is_same_file(file.path(), options.out.path()) { fail overwritten(file.text()) }
-    if options.promises is some(other) and io.is_same_file(file.path(), other.path()) {
-      fail Problem { message: "{file.text()}: the exceptions can't be promises too" }
-    }
-  }
-
+  files = Roles.new(options.out, options.promises, options.exceptions)
   var reader = holdings.Reader.new(read_members(options.members))
   for input in held_files {
     inputs.each_build_line(
-      open_holdings(input, options),
+      files.open_holdings(input.file()),
       inputs.name_of(input.file()),
       (line, place) => reader.add_line(line, reason => place.complain(reason)),
     )
