@@ -1,4 +1,4 @@
-// The lastcopies command: its arguments, files and exit codes.
+// The lastcopies command: its arguments, what each subcommand does, and the exit codes.
 
 import cli
 import io
@@ -14,7 +14,7 @@ import ./register { Register }
 import ./reports
 import ./requests { Ask, Outcome }
 import ./roles { Roles }
-import ./storage { Action, MayHaveChanged, save_build }
+import ./storage { Action, save_build }
 
 // A file only changes by one of the two updates, each of which says what it saves, or by a direct
 // write. So a command that fails earlier leaves the register alone.
@@ -23,7 +23,7 @@ claim never uses io.update except [save_build, storage.save_records]
 claim never uses io.save except [save_build]
 
 // What a build saves is all that a finished build returned.
-claim before save_build(_, bytes, _, _) { last build.build returned file and bytes == file }
+claim before save_build(_, bytes, _) { last build.build returned file and bytes == file }
 claim before io.save(_, bytes) { last build.build returned file and bytes == file }
 
 // A direct write never goes to a file that had anything in it when the build last looked.
@@ -76,7 +76,11 @@ BuildOptions is cli.Cli { out as "-o --out" }
 GapOptions is cli.Cli
 RecordOptions is cli.Cli
 
-fn build_register(held_files: [cli.FileOrDash], options: BuildOptions) {
+fn build_register(held_files: [cli.FileOrDash], options: BuildOptions) -> u8 {
+  claim if succeeds {
+    last save_and_warn returned exit_code and result == exit_code
+  }
+
   claim before build.build(_, promises, depth_limit) {
     promises.everywhere == options.minimum and depth_limit == options.depth
   }
@@ -123,18 +127,35 @@ fn build_register(held_files: [cli.FileOrDash], options: BuildOptions) {
   save_and_warn(options.out, build.build(held, promised, options.depth), members, warnings)
 }
 
-fn save_and_warn(out: cli.File, built: [u8], members: Set<List<u8>>?, input_warnings: [Text]) {
+fn save_and_warn(
+  out: cli.File,
+  built: [u8],
+  members: Set<List<u8>>?,
+  input_warnings: [Text],
+) -> u8 {
+  claim io.save.calls.size <= 1, io.update.calls.size <= 1
+
   // The warnings are printed just if the register was saved, or may have been.
-  claim (warn called) == (succeeds or fails MayHaveChanged)
-  claim after save_build(_, _, _, found) returned _ { warn(input_warnings, found) called }
-  claim before warn(_, _) {
-    save_build returned _ or save_build failed MayHaveChanged { .. }
+  claim (warn called) == succeeds
+  claim after save_build returned saving { warn(input_warnings, saving.1) called }
+  claim before warn(_, _) { save_build returned _ }
+
+  // A save that's in doubt says so.
+  claim if succeeds {
+    last save_build returned saving
+      and if saving.0 is :saved { result == 0 } else { result == 2 and report_doubt called }
   }
 
-  var warnings = List<Text>(), doubt: MayHaveChanged? = none
-  save_build(out, built, members, edit warnings) catch MayHaveChanged(e) { doubt = e }
+  (ending, warnings) = save_build(out, built, members)
   warn(input_warnings, warnings)
-  if doubt is some(e) { fail e }
+  match ending {
+    :saved => 0
+    :in_doubt(cause) => report_doubt(cause)
+  }
+}
+
+fn report_doubt(cause: io.Error) -> u8 {
+  report(2, "{cause.unquoted()}, and the register may have changed")
 }
 
 // Opens a register, and returns the exit code that `ask` gives for it.
@@ -215,10 +236,17 @@ fn change_records(file: cli.File, asked: cli.File?, action: Action) -> u8 {
   }
 
   claim before answer(asks, _) { last read_requests(_) returned lines and asks == lines }
-  claim if succeeds { last answer returned exit_code and result == exit_code }
+
+  // The exit code is the answers', unless the save is in doubt.
+  claim if succeeds {
+    (last answer returned exit_code and result == exit_code)
+      or (io.update never returned _ and report_doubt called and result == 2)
+  }
 
   asks = read_requests(asked)
-  outcomes = storage.save_records(file, action, asks)
+  (ending, outcomes) = storage.save_records(file, action, asks)
+  if ending is :in_doubt(cause) { return report_doubt(cause) }
+
   answer(asks, outcomes) catch e {
     fail Problem { message: "the register was saved, but the answers were lost: {e.unquoted()}" }
   }
@@ -239,10 +267,7 @@ fn run(command: Command) -> u8 {
     <= if command is :build(_, _) | :withdraw(_, _) | :cancel(_, _) { 1 } else { 0 }
 
   match command {
-    :build(held_files, options) => {
-      build_register(held_files, options)
-      0
-    }
+    :build(held_files, options) => build_register(held_files, options)
     :who(file, title, volume) => consult(file, stored => who(stored, title, volume))
     :gaps(file, options) => consult(file, stored => list_gaps(stored, options))
     :check(file, asked) => consult(file, stored => check(stored, asked.file()))
@@ -268,8 +293,6 @@ fn main() -> u8 {
     match e {
       Problem(problem) => report(2, problem.message)
       WrongNames(_) => 2
-      MayHaveChanged(doubt) =>
-        report(2, "{doubt.cause.unquoted()}, and the register may have changed")
       io.Error(error) => report(2, error.unquoted())
     }
   }

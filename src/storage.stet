@@ -10,9 +10,11 @@ import ./register { NotARegister, Register }
 import ./requests { Ask, Outcome }
 import ./shortfalls
 
-// A save failed, and the register isn't known to be as it was. Putting the old one back isn't safe,
-// since the new one may be another run's, with approvals that it has printed.
-pub data MayHaveChanged { cause: io.Error }
+// Why a file can't be opened as a register.
+table Flaw       | reason: Str {
+  not_a_register | "this isn't a register"
+  damaged        | "the register is damaged"
+}
 
 // Opens the bytes that were read from a file, and names that file if they aren't a sound register.
 pub fn with_opened<T>(
@@ -22,12 +24,31 @@ pub fn with_opened<T>(
 ) -> T {
   use(register.open(bytes)) catch e {
     match e {
-      NotARegister(_) => fail Problem { message: "{file.text()}: this isn't a register" }
-      Damaged(_) => fail Problem { message: "{file.text()}: the register is damaged" }
+      NotARegister(_) => fail Problem { message: "{file.text()}: {Flaw.not_a_register.reason}" }
+      Damaged(_) => fail Problem { message: "{file.text()}: {Flaw.damaged.reason}" }
       Problem(problem) => fail problem
       io.Error(error) => fail error
     }
   }
+}
+
+// ## How a save ends
+
+// The disk can fail once the new file is in place. So a save only fails if the register is known to
+// be as it was, and is otherwise in doubt. Putting the old one back isn't safe, since the new one
+// may be another run's, with approvals that it has printed.
+pub type Ending = saved | in_doubt(cause: io.Error)
+
+// How a file looked just before a save began to write. `stat` is none if there was no file.
+data Snapshot { stat: io.Stat? }
+
+fn Snapshot.of(file: cli.File) -> Snapshot { Snapshot { stat: io.stat(file.path()) } }
+
+// Looks at a file again after its save has failed. With no snapshot, the writing never began.
+fn may_have_changed(file: cli.File, before: Snapshot?) -> Bool {
+  snapshot = before else return false
+  now = Snapshot.of(file) catch _ { return true }
+  now != snapshot
 }
 
 // ## Saving a build
@@ -40,7 +61,7 @@ pub fn refuse_to_destroy(out: cli.File) {
   var start = List.filled(register.signature.size, u8(0))
   size = io.open(out.path()).read_at(0, edit start)
   if size > 0 and not register.has_signature(start[..size]) {
-    fail wont_replace(out, "this isn't a register")
+    fail wont_replace(out, Flaw.not_a_register.reason)
   }
 }
 
@@ -48,9 +69,14 @@ fn wont_replace(out: cli.File, reason: Str) -> Problem {
   Problem { message: "{out.text()}: {reason}, so a build won't replace it" }
 }
 
-// Other runs only wait from here, and whatever they've recorded by now is kept.
-pub fn save_build(out: cli.File, built: [u8], members: Set<List<u8>>?, edit warnings: List<Text>) {
-  var is_ready = false, seen: io.Stat? = none
+// Returns how the save ended, and the warnings about the new register. Other runs only wait from
+// here, and whatever they've recorded by now is kept.
+pub fn save_build(out: cli.File, built: [u8], members: Set<List<u8>>?) -> (Ending, List<Text>) {
+  claim if succeeds {
+    (result.0 is :saved) == (io.update returned _ or io.save returned _)
+  }
+
+  var warnings = List<Text>(), before: Snapshot? = none
   io.update(out.path(), contents => {
     claim if succeeds {
       last changes.rebuild(replaced, fresh, _) returned rebuilt
@@ -69,32 +95,26 @@ pub fn save_build(out: cli.File, built: [u8], members: Set<List<u8>>?, edit warn
 
     file = changes.rebuild(contents else [], built, members)
     warnings = warnings_for(contents else [], file)
-    seen = io.stat(out.path())
-    is_ready = true
+    before = Snapshot.of(out)
     file
   }) catch e {
     match e {
-      NotARegister(_) => fail wont_replace(out, "this isn't a register")
-      Damaged(_) => fail wont_replace(out, "the register is damaged")
+      NotARegister(_) => fail wont_replace(out, Flaw.not_a_register.reason)
+      Damaged(_) => fail wont_replace(out, Flaw.damaged.reason)
       LostNames(lost) => {
         for name in lost.titles { report_lost("title", name) }
         for name in lost.libraries { report_lost("library", name) }
         fail WrongNames {}
       }
       io.Error(error) => {
-        if is_ready { confirm_unchanged(out, seen, error) }
-        if error.reason is not :invalid { fail error }
-        write_directly(out, built)
+        if may_have_changed(out, before) { return (:in_doubt(error), warnings) }
+        if needs_direct_write(error) { return (write_directly(out, built), warnings) }
+        fail error
       }
     }
   }
-}
 
-// The disk can fail once the new file is in place. So after a save has failed, this fails too
-// unless it can see that the file is still the one that was `seen` just before.
-fn confirm_unchanged(file: cli.File, seen: io.Stat?, cause: io.Error) {
-  now = io.stat(file.path()) catch _ { fail MayHaveChanged { cause } }
-  if now != seen { fail MayHaveChanged { cause } }
+  (:saved, warnings)
 }
 
 // What a build has to say if it saves `file` in place of `replaced`, which may be empty.
@@ -121,19 +141,25 @@ fn report_lost(what: Str, name: Str) {
   )
 }
 
-// A path in /dev can't be updated. A file that it leads to is written in place, without a turn.
-fn write_directly(out: cli.File, built: [u8]) {
+// An update replaces a file by renaming, and this is how it refuses a path where it can't, such as
+// /dev/stdout.
+fn needs_direct_write(update_error: io.Error) -> Bool { update_error.reason is :invalid }
+
+// A file that such a path leads to is written in place, without a turn.
+fn write_directly(out: cli.File, built: [u8]) -> Ending {
   refuse_to_destroy(out)
-  seen = io.stat(out.path())
-  if seen is some(stat) and stat.kind is :file and stat.size > 0 {
+  before = Snapshot.of(out)
+  if before.stat is some(stat) and stat.kind is :file and stat.size > 0 {
     fail wont_replace(out, "this register isn't given by its own name")
   }
 
   io.save(out.path(), built) catch error {
-    is_stream = seen is some(stat) and stat.kind is not :file
-    if not is_stream { confirm_unchanged(out, seen, error) }
+    is_stream = before.stat is some(stat) and stat.kind is not :file
+    if not is_stream and may_have_changed(out, before) { return :in_doubt(error) }
     fail error
   }
+
+  :saved
 }
 
 // ## Saving records
@@ -157,9 +183,10 @@ fn apply(action: Action, file: cli.File, bytes: [u8], asks: [Ask]) -> Change {
   })
 }
 
-// Other runs wait from before the register is read until it's saved.
-pub fn save_records(file: cli.File, action: Action, asks: [Ask]) -> List<Outcome> {
-  var outcomes = List<Outcome>(), seen: io.Stat? = none
+// Returns how the save ended, and each line's outcome. Other runs wait from before the register is
+// read until it's saved.
+pub fn save_records(file: cli.File, action: Action, asks: [Ask]) -> (Ending, List<Outcome>) {
+  var outcomes = List<Outcome>(), before: Snapshot? = none
   io.update(file.path(), contents => {
     claim if succeeds {
       last apply(_, _, read, _) returned change and contents == read and result == change.file
@@ -168,12 +195,12 @@ pub fn save_records(file: cli.File, action: Action, asks: [Ask]) -> List<Outcome
     bytes = contents else fail io.error(file.path(), :missing)
     changed = apply(action, file, bytes, asks)
     outcomes = take changed.outcomes
-    seen = io.stat(file.path())
+    before = Snapshot.of(file)
     take changed.file
   }) catch io.Error(error) {
-    if seen is not none { confirm_unchanged(file, seen, error) }
+    if may_have_changed(file, before) { return (:in_doubt(error), outcomes) }
     fail error
   }
 
-  outcomes
+  (:saved, outcomes)
 }
