@@ -1,6 +1,6 @@
 // Runs builds with --exceptions, and the commands that use the minimums that they give.
-import server/scenarios { CommandResult, read_file, read_file_bytes, run_command, write_file }
-import ./main
+import server/scenarios { CommandResult, read_file, run_command, write_file }
+import ./commands { Setup, expect_refusal, lowered, said, shortfall, with_register }
 
 const held = """
   Cell\t1\tBrown,Duke,Yale
@@ -16,13 +16,10 @@ const held = """
 const excepted = "Cell\t3\t2\nCell\t1-3\t1\nCell\t5-9\t4\nNewsletter\t*\t0\n"
 const build = "build held --minimum 3 --promises p -o r"
 
-// Runs a test's commands on a machine where `r` was built with the exceptions in `e`.
-fn with_register(scene: fn()) {
-  files = [("held", held.bytes), ("p", "Nature\t*\t4\n".bytes), ("e", excepted.bytes)]
-  scenarios.run(main.main, autostart: false, files: files, () => {
-    expect run_command("{build} --exceptions e") == CommandResult {}
-    scene()
-  })
+// `r` is built with the exceptions in `e`.
+const setup = Setup {
+  files: [("held", held), ("p", "Nature\t*\t4\n"), ("e", excepted)],
+  build: "{build} --exceptions e",
 }
 
 // Expects `check` and then `withdraw` to print these lines for the requests that they begin with.
@@ -35,23 +32,8 @@ fn expect_verdicts(verdicts: [Str]) {
   }
 }
 
-// Expects a command to exit with 2 and this message, and to leave the register as it was.
-fn expect_refusal(command: Str, message: Str) {
-  before = read_file_bytes("r")
-  expect run_command(command) == CommandResult { exit_code: 2, stderr: "lastcopies: {message}\n" }
-  expect read_file_bytes("r") == before
-}
-
-fn warning(minimum: Int, request: Str) -> Text {
-  "lastcopies: below its minimum of {minimum}, with this withdrawal pending:\t{request}\n"
-}
-
-fn lowered(count: Int, first: Int) -> Text {
-  "lastcopies: minimums lowered: {count}, first \"Cell\" {first}\n"
-}
-
 test "the commands use the exceptions, until a build isn't given them" with scenarios {
-  with_register(() => {
+  with_register(setup, () => {
     expect run_command("who r Cell 2")
       == CommandResult { stdout: "3 copies, minimum 1\nBrown\nDuke\nYale\n" }
     expect_verdicts([
@@ -69,11 +51,10 @@ test "the commands use the exceptions, until a build isn't given them" with scen
 
     write_file("misspelled", "Cell\t1\t1\nNewsleter\t*\t0\n")
     write_file("blank", "\n")
-    expect_refusal(
-      "{build} --exceptions misspelled",
+    expect_refusal("{build} --exceptions misspelled", [
       "misspelled:2: the holdings have no title \"Newsleter\"",
-    )
-    expect_refusal("{build} --exceptions blank", "blank: this input is empty")
+    ])
+    expect_refusal("{build} --exceptions blank", ["blank: this input is empty"])
     expect run_command("{build} --exceptions e") == CommandResult {}
     expect run_command("who r Cell 1") == CommandResult { stdout: "1 copy, minimum 1\nBrown\n" }
     expect run_command("who r Newsletter 7") == CommandResult { stdout: "0 copies, minimum 0\n" }
@@ -83,29 +64,27 @@ test "the commands use the exceptions, until a build isn't given them" with scen
       "Newsletter\t7\tDuke",
     ]
 
-    expect run_command(build) == CommandResult {
-      stderr: lowered(1, 5) + pending.map(request => warning(3, request)).join(""),
-    }
-
+    expect run_command(build)
+      == said([lowered(1, 5)] + pending.map(request => shortfall(3, request)))
     expect run_command("who r Cell 1")
       == CommandResult { stdout: "1 copy, minimum 3 (below the minimum)\nBrown\n" }
   })
 }
 
 test "a build's warnings give the exception's minimum" with scenarios {
-  with_register(() => {
+  with_register(setup, () => {
     expect_verdicts(["Cell\t1\tYale\tapproved", "Cell\t2\tYale\tapproved"])
     write_file("e", "Cell\t1\t2\nCell\t2\t4\n")
     expect run_command("{build} --exceptions e")
-      == CommandResult { stderr: lowered(1, 5) + warning(4, "Cell\t2\tYale") }
+      == said([lowered(1, 5), shortfall(4, "Cell\t2\tYale")])
   })
 }
 
 test "no exception lets a promised copy be withdrawn" with scenarios {
-  with_register(() => {
+  with_register(setup, () => {
     write_file("p", "Nature\t*\t4\nCell\t1\t2\n")
     write_file("e", "Nature\t1\t0\nCell\t*\t1\n")
-    expect run_command("{build} --exceptions e") == CommandResult { stderr: lowered(3, 3) }
+    expect run_command("{build} --exceptions e") == said([lowered(3, 3)])
     expect_verdicts([
       "Nature\t1\tMIT\trefused\tit's needed for the minimum of 4",
       "Cell\t1\tYale\tapproved",
@@ -115,28 +94,27 @@ test "no exception lets a promised copy be withdrawn" with scenarios {
 }
 
 test "a bad exception is reported with its line, unless a promise is bad too" with scenarios {
-  with_register(() => {
+  with_register(setup, () => {
     write_file("e", "Cell\t1\t1\n\nCell\t3-1\t1\n")
-    expect_refusal("{build} --exceptions e", "e:3: the volumes 3-1 are backward")
-    expect_refusal("{build} --exceptions gone", "gone: no such file or folder")
+    expect_refusal("{build} --exceptions e", ["e:3: the volumes 3-1 are backward"])
+    expect_refusal("{build} --exceptions gone", ["gone: no such file or folder"])
 
     write_file("p", "Mind\t1\t4\n")
-    expect_refusal(
-      "build held --minimum 3 --exceptions e --promises p -o r",
+    expect_refusal("build held --minimum 3 --exceptions e --promises p -o r", [
       "p:1: the holdings have no title \"Mind\"",
-    )
+    ])
   })
 }
 
 test "the exceptions can't be another of the build's files" with scenarios {
-  with_register(() => {
+  with_register(setup, () => {
     for (arguments, message) in [
       ("e -o r", "e: the exceptions can't be holdings too"),
       ("--promises ./e -o r", "e: the exceptions can't be promises too"),
       ("-o ./e", "e: the register would overwrite this input"),
       ("--members e -o r", "e:1: the library's name has a control character"),
     ] {
-      expect_refusal("build held {arguments} --minimum 3 --exceptions e", message)
+      expect_refusal("build held {arguments} --minimum 3 --exceptions e", [message])
       expect read_file("e") == excepted
     }
   })

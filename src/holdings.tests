@@ -1,8 +1,4 @@
-fn from_lines(lines: [Str]) -> Holdings {
-  var reader = Reader.new()
-  for line in lines { reader.add_line(line, reason => panic("{reason}")) }
-  reader.finish()
-}
+import ./samples { holdings_of }
 
 fn described(holdings: Holdings) -> List<Text> {
   holdings.titles.flat_map(title => title.volumes.map(volume => {
@@ -12,7 +8,7 @@ fn described(holdings: Holdings) -> List<Text> {
 }
 
 test "volumes with the same owners share a set, however they were listed" {
-  holdings = from_lines([
+  holdings = holdings_of([
     "Nature\t10\tYale, Brown",
     "Cell\t1\tYale",
     "Nature\t9\tYale",

@@ -6,6 +6,7 @@ import server/scenarios {
   CommandResult, check_all_or_nothing, check_concurrent, read_file, read_file_bytes, run_command,
   start_command, wait, write_file,
 }
+import ./commands { Setup, lowered, refused, said, with_register }
 
 const sample_holdings = """
   Cell\t1\tBrown,Duke,Yale
@@ -17,64 +18,46 @@ const sample_holdings = """
 
   """
 
-// Runs a test's commands on a machine where `reg` is a register of the sample holdings.
-fn with_register(scene: fn()) {
-  files = [("held", sample_holdings.bytes), ("promised", "Cell\t2\t3\n".bytes)]
-  scenarios.run(main, autostart: false, files: files, () => {
-    expect run_command("build held --minimum 2 --promises promised -o reg") == CommandResult {}
-    scene()
-  })
-}
-
-fn refused(message: Str) -> CommandResult { refused_for([message]) }
-
-fn refused_for(messages: [Str]) -> CommandResult {
-  CommandResult {
-    exit_code: 2,
-    stderr: messages.map(message => "lastcopies: {message}\n").join(""),
-  }
-}
-
-// A build has lowered this many minimums, starting with this volume of Cell.
-fn lowering(count: Int, first: Int) -> CommandResult {
-  CommandResult { stderr: "lastcopies: minimums lowered: {count}, first \"Cell\" {first}\n" }
+// `reg` is a register of the sample holdings.
+const sample = Setup {
+  files: [("held", sample_holdings), ("promised", "Cell\t2\t3\n")],
+  build: "build held --minimum 2 --promises promised -o reg",
 }
 
 test "the holdings read back" with scenarios {
-  with_register(() => {
+  with_register(sample, () => {
     expect run_command("dump reg") == CommandResult { stdout: sample_holdings }
   })
 }
 
 test "who lists a volume's owners" with scenarios {
-  with_register(() => {
+  with_register(sample, () => {
     expect run_command("who reg Cell 2")
       == CommandResult { stdout: "4 copies, minimum 3\nBrown\nDuke\nRice\nYale\n" }
     expect run_command("who reg Cell 6").stdout == "2 copies, minimum 2\nDuke\nYale\n"
     expect run_command("who reg Cell 3").stdout == "1 copy, minimum 2 (below the minimum)\nDuke\n"
     expect run_command("who reg Cell 7").stdout == "0 copies, minimum 2 (below the minimum)\n"
-    expect run_command("who reg Cell 4")
-      == CommandResult { exit_code: 1, stderr: "lastcopies: \"Cell\" has no volume 4\n" }
+    expect run_command("who reg Cell 4") == said(["\"Cell\" has no volume 4"], exit_code: 1)
     expect run_command("who reg Mind 1")
-      == CommandResult { exit_code: 1, stderr: "lastcopies: the register has no title \"Mind\"\n" }
+      == said(["the register has no title \"Mind\""], exit_code: 1)
   })
 }
 
 test "gaps lists the broken runs" with scenarios {
-  with_register(() => {
+  with_register(sample, () => {
     expect run_command("gaps reg") == CommandResult { stdout: "Cell\t4-5,7\n" }
     expect run_command("gaps reg --title Cell --library Yale").stdout == "Cell\t3-5\n"
     expect run_command("gaps reg --library Brown") == CommandResult {}
     expect run_command("gaps reg --title 'Nature Physics'") == CommandResult {}
     expect run_command("gaps reg --title Mind")
-      == CommandResult { exit_code: 1, stderr: "lastcopies: the register has no title \"Mind\"\n" }
+      == said(["the register has no title \"Mind\""], exit_code: 1)
     expect run_command("gaps reg --library MIT")
-      == CommandResult { exit_code: 1, stderr: "lastcopies: the register has no library \"MIT\"\n" }
+      == said(["the register has no library \"MIT\""], exit_code: 1)
   })
 }
 
 test "the spaces around a name on the command line are dropped, as in a file" with scenarios {
-  with_register(() => {
+  with_register(sample, () => {
     expect run_command("who reg ' Cell ' 6").stdout == "2 copies, minimum 2\nDuke\nYale\n"
     expect run_command("gaps reg --title 'Cell ' --library ' Yale'").stdout == "Cell\t3-5\n"
   })
@@ -110,7 +93,7 @@ test "check decides requests in order, and says why it refuses one" with scenari
 
     """
 
-  with_register(() => {
+  with_register(sample, () => {
     expect run_command("check reg -", input: requests)
       == CommandResult { exit_code: 1, stdout: verdicts }
     write_file("asked", "Cell\t1\tDuke\n")
@@ -120,14 +103,14 @@ test "check decides requests in order, and says why it refuses one" with scenari
 }
 
 test "check approves nothing if a line can't be read" with scenarios {
-  with_register(() => {
+  with_register(sample, () => {
     expect run_command("check reg -", input: "Cell\t1\tDuke\nCell\t2\tDuke,Yale\n")
       == refused("standard input:2: a request is for one library")
   })
 }
 
 test "a reader that goes away ends the tool with 141" with scenarios {
-  with_register(() => {
+  with_register(sample, () => {
     process = start_command("dump reg")
     process.close_output()
     expect process.wait_for_exit(1m) == 141
@@ -135,32 +118,32 @@ test "a reader that goes away ends the tool with 141" with scenarios {
 }
 
 test "stats shows what the tree saves" with scenarios {
-  with_register(() => {
+  with_register(sample, () => {
     // Four of the five sets are each one library more than another, and the fifth is empty.
     counts = "libraries\t4\ntitles\t2\nvolumes\t6\nowner sets\t5\n"
     expect run_command("stats reg")
       == CommandResult { stdout: counts + "stored changes\t4\ndepth\t3\ndepth limit\t8\n" }
-    expect run_command("build held --minimum 2 --depth 0 -o reg") == lowering(1, 2)
+    expect run_command("build held --minimum 2 --depth 0 -o reg") == said([lowered(1, 2)])
     expect run_command("stats reg").stdout
       == counts + "stored changes\t10\ndepth\t0\ndepth limit\t0\n"
   })
 }
 
 test "files from several libraries add up, whatever their line endings" with scenarios {
-  with_register(() => {
+  with_register(sample, () => {
     write_file("yale", "\u{feff}Cell\t1\tYale\r\n\r\nCell\t2\tYale")
     expect run_command("build yale - --minimum 1 -o reg", input: "Cell\t2\tDuke\n")
-      == lowering(2, 1)
+      == said([lowered(2, 1)])
     expect run_command("dump reg").stdout == "Cell\t1\tYale\nCell\t2\tDuke,Yale\n"
   })
 }
 
 test "a byte-order mark where two files were joined isn't part of a title" with scenarios {
-  with_register(() => {
+  with_register(sample, () => {
     write_file("joined", "\u{feff}Cell\t1\tYale\n\u{feff}\r\n\u{feff}Cell\t1\tDuke,Rice\n")
     write_file("promised", "Cell\t9\t1\n\u{feff}Cell\t*\t2\n")
     expect run_command("build joined --minimum 0 --promises promised -o reg")
-      == CommandResult { stderr: "lastcopies: promised:1: covers no listed volume\n" }
+      == said(["promised:1: covers no listed volume"])
     expect run_command("dump reg").stdout == "Cell\t1\tDuke,Rice,Yale\n"
     expect run_command("check reg -", input: "\n\u{feff}Cell\t1\tDuke\nCell\t1\tYale\n").stdout
       == "Cell\t1\tDuke\tapproved\nCell\t1\tYale\trefused\tit's needed for the minimum of 2\n"
@@ -168,7 +151,7 @@ test "a byte-order mark where two files were joined isn't part of a title" with 
 }
 
 test "a failed export doesn't empty the register" with scenarios {
-  with_register(() => {
+  with_register(sample, () => {
     expect run_command("build - --minimum 2 -o reg")
       == refused("standard input: this input is empty")
     expect run_command("build - held --minimum 1 -o reg", input: "\n \r\n")
@@ -205,7 +188,7 @@ test "a build goes ahead just if every input has a line that isn't blank" (
     "{blanks.map(blank => blank.text).join("")}{last_line}{if has_last_space { " " } else { "" }}"
   })
 
-  with_register(() => {
+  with_register(sample, () => {
     for input in Input.all {
       if input is not :piped { write_file(input.name, texts[Int(input)]) }
     }
@@ -218,14 +201,14 @@ test "a build goes ahead just if every input has a line that isn't blank" (
       expect built == refused("{empty.shown}: this input is empty")
       expect read_file_bytes("reg") == before
     } else {
-      expect built == lowering(1, 2)
+      expect built == said([lowered(1, 2)])
       expect run_command("dump reg").stdout == "Cell\t1\tDuke,Yale\nCell\t2\t\n"
     }
   })
 }
 
 test "a build that's refused says why, and changes nothing" with scenarios {
-  with_register(() => {
+  with_register(sample, () => {
     expect run_command("build held - --minimum 1 -o reg", input: "\nCell\t1\tyale\n") == refused(
       "standard input:2: \"yale\" and \"Yale\" look like one library, so spell them alike"
     )
@@ -244,7 +227,7 @@ test "a build that's refused says why, and changes nothing" with scenarios {
 }
 
 test "an option that's given twice is refused, since one value would be ignored" with scenarios {
-  with_register(() => {
+  with_register(sample, () => {
     write_file("later", "Nature Physics\t*\t3\n")
     for (command, option) in [
       ("build held --minimum 2 --promises promised --promises later -o reg", "--promises"),
@@ -262,7 +245,7 @@ test "an option that's given twice is refused, since one value would be ignored"
 }
 
 test "the promises aren't read as holdings too, as they are by *.tsv" with scenarios {
-  with_register(() => {
+  with_register(sample, () => {
     expect run_command("build held promised --minimum 2 --promises promised -o reg")
       == refused("promised: the promises can't be holdings too")
     expect run_command("who reg Cell 2").stdout == "4 copies, minimum 3\nBrown\nDuke\nRice\nYale\n"
@@ -270,7 +253,7 @@ test "the promises aren't read as holdings too, as they are by *.tsv" with scena
 }
 
 test "a second file of promises isn't read as holdings, with its minimum as a copy" with scenarios {
-  with_register(() => {
+  with_register(sample, () => {
     write_file("a.tsv", "Cell\t1\tBrown,Duke,Yale\nCell\t2\tBrown,Duke\n")
     write_file("p1", "Cell\t1\t3\n")
     write_file("p2", "Cell\t2\t3\n")
@@ -285,7 +268,7 @@ fn not_replaced(name: Str) -> CommandResult {
 }
 
 test "holdings aren't replaced by a register, as by -o *.tsv or from a pipe" with scenarios {
-  with_register(() => {
+  with_register(sample, () => {
     write_file("more", "Cell\t1\tMIT\n")
     expect run_command("build --minimum 2 -o held more") == not_replaced("held")
     expect run_command("build - --minimum 2 -o held", input: sample_holdings)
@@ -310,7 +293,7 @@ test "a build replaces no file that's neither empty nor a sound register" (
   existing: Existing,
   is_by_link: Bool,
 ) with scenarios {
-  with_register(() => {
+  with_register(sample, () => {
     sound = read_file_bytes("reg") else panic("no register")
     contents = concat([sound[..existing.kept], existing.rest])
     write_file("there", contents)
@@ -338,7 +321,7 @@ test "a build replaces no file that's neither empty nor a sound register" (
 }
 
 test "a file that appears at the output while the input is read isn't replaced" with scenarios {
-  with_register(() => {
+  with_register(sample, () => {
     process = start_command("build - --minimum 2 -o copy")
     process.type_text(sample_holdings)
     wait(1s)
@@ -401,7 +384,7 @@ test "a build goes ahead just if no file is in two roles, however it's named" (
 test "if a file has several roles, the first clash that a build comes to is reported"
     with scenarios {
   overwritten = "the register would overwrite this input"
-  with_register(() => {
+  with_register(sample, () => {
     write_file("e", "Cell\t1\t1\n")
     for (arguments, message) in [
       ("e --promises ./e --exceptions ././e -o e", "./e: {overwritten}"),
@@ -420,7 +403,7 @@ test "if a file has several roles, the first clash that a build comes to is repo
 }
 
 test "a volume can't escape its promise under another spelling of its title" with scenarios {
-  with_register(() => {
+  with_register(sample, () => {
     write_file("promised", "Cell\t*\t3\n")
     for title in ["Cell\u{a0}", "Cell\u{200b}", "CELL"] {
       write_file("more", "{title}\t4\tBrown,Duke,Yale\n")
@@ -432,7 +415,7 @@ test "a volume can't escape its promise under another spelling of its title" wit
 
 test "another kind of quotation mark doesn't make a second title or library" with scenarios {
   alike = "so spell them alike"
-  with_register(() => {
+  with_register(sample, () => {
     (double, single) = ("Zeitschrift «Merkur»", "Zeitschrift ‹Merkur›")
     write_file("held", "{double}\t1\tBrown,Duke,Yale\n{single}\t2\tBrown,Duke,Yale\n")
     write_file("p", "{double}\t*\t3\n")
@@ -452,26 +435,28 @@ test "another kind of quotation mark doesn't make a second title or library" wit
 }
 
 test "one build reports each further spelling once, where it first appears" with scenarios {
-  with_register(() => {
+  with_register(sample, () => {
     write_file("more", "CELL\t8\tYALE,Duke,duke,YALE\n\nCELL\t9\tyale,YALE\n")
-    expect run_command("build held more - --minimum 1 -o reg", input: "cell\t1\tduke\n")
-      == refused_for([
+    expect run_command("build held more - --minimum 1 -o reg", input: "cell\t1\tduke\n") == said(
+      [
         "more:1: \"CELL\" and \"Cell\" look like one title, so spell them alike",
         "more:1: \"YALE\" and \"Yale\" look like one library, so spell them alike",
         "more:1: \"duke\" and \"Duke\" look like one library, so spell them alike",
         "more:3: \"yale\" and \"Yale\" look like one library, so spell them alike",
         "standard input:1: \"cell\" and \"Cell\" look like one title, so spell them alike",
-      ])
+      ],
+      exit_code: 2,
+    )
     expect run_command("dump reg").stdout == sample_holdings
   })
 }
 
 test "any other mistake stops the reading, and is reported after the names" with scenarios {
   found = "more:1: \"YALE\" and \"Yale\" look like one library, so spell them alike"
-  with_register(() => {
+  with_register(sample, () => {
     write_file("more", "Cell\t8\tYALE,,DUKE\nCell\t9\tRICE\n")
     expect run_command("build held more --minimum 1 -o reg")
-      == refused_for([found, "more:1: the library's name is empty"])
+      == said([found, "more:1: the library's name is empty"], exit_code: 2)
 
     write_file("more", "Cell\t8\tYALE\n")
     write_file("promised", "Mind\t1\t2\n")
@@ -482,13 +467,13 @@ test "any other mistake stops the reading, and is reported after the names" with
       ("--exceptions promised", "promised:1: the holdings have no title \"Mind\""),
     ] {
       expect run_command("build held more {arguments} --minimum 1 -o reg")
-        == refused_for([found, message])
+        == said([found, message], exit_code: 2)
     }
   })
 }
 
 test "with a list, every owner that isn't a member is reported" with scenarios {
-  with_register(() => {
+  with_register(sample, () => {
     write_file(
       "more",
       "Cell\t1\tBrown,Yale,Yale Univ\nCELL\t2\tBrown,Yale Univ\nCell\t3\tBrown,none\n",
@@ -498,13 +483,16 @@ test "with a list, every owner that isn't a member is reported" with scenarios {
       "build more - --minimum 2 --members members -o reg",
       input: "Cell\t4\tDUKE,Duke,NONE\n",
     )
-      == refused_for([
-        "more:1: \"Yale Univ\" isn't on the list of members",
-        "more:2: \"CELL\" and \"Cell\" look like one title, so spell them alike",
-        "more:3: \"none\" isn't on the list of members",
-        "standard input:1: \"DUKE\" isn't on the list of members, which spells it \"Duke\"",
-        "standard input:1: \"NONE\" isn't on the list of members",
-      ])
+      == said(
+        [
+          "more:1: \"Yale Univ\" isn't on the list of members",
+          "more:2: \"CELL\" and \"Cell\" look like one title, so spell them alike",
+          "more:3: \"none\" isn't on the list of members",
+          "standard input:1: \"DUKE\" isn't on the list of members, which spells it \"Duke\"",
+          "standard input:1: \"NONE\" isn't on the list of members",
+        ],
+        exit_code: 2,
+      )
     expect run_command(
       "build - --minimum 2 --members members -o reg",
       input: "Cell\t4\tYale,,none\n",
@@ -514,7 +502,7 @@ test "with a list, every owner that isn't a member is reported" with scenarios {
 }
 
 test "a list only checks, so the register has the same bytes" with scenarios {
-  with_register(() => {
+  with_register(sample, () => {
     write_file("members", "Yale\nMIT\nRice\nDuke\nBrown\nAmherst\n")
     expect run_command("build held --minimum 2 --promises promised --members members -o listed")
       == CommandResult {}
@@ -523,10 +511,10 @@ test "a list only checks, so the register has the same bytes" with scenarios {
 }
 
 test "an untidy list is accepted, and a member that holds nothing isn't registered" with scenarios {
-  with_register(() => {
+  with_register(sample, () => {
     write_file("held", "Cell\t1\tYale,4021\nCell\t2\tYale\n")
     write_file("members", "\u{feff}Yale\r\n\r\n 4021 \r\nDuke\r\nYale")
-    expect run_command("build held --minimum 1 --members members -o reg") == lowering(2, 1)
+    expect run_command("build held --minimum 1 --members members -o reg") == said([lowered(2, 1)])
     verdicts = """
       Cell\t1\tDuke\trefused\tthe register has no such library
       Cell\t1\t4021\tapproved
@@ -540,7 +528,7 @@ test "an untidy list is accepted, and a member that holds nothing isn't register
 }
 
 test "a list can't have a name that holdings couldn't, or be another of the files" with scenarios {
-  with_register(() => {
+  with_register(sample, () => {
     for (line, reason) in [
       ("UC, Berkeley", "the library's name has a comma"),
       ("\"UC", "commas separate the owners even between quotes, so take the quotes out"),
@@ -565,7 +553,7 @@ test "a list can't have a name that holdings couldn't, or be another of the file
 }
 
 test "a damaged register is refused, and so is another kind of file" with scenarios {
-  with_register(() => {
+  with_register(sample, () => {
     expect run_command("dump held") == refused("held: this isn't a register")
     write_file("reg", "LASTCOP\u{1}and then something else")
     expect run_command("dump reg") == refused("reg: the register is damaged")
@@ -573,7 +561,7 @@ test "a damaged register is refused, and so is another kind of file" with scenar
 }
 
 test "no command answers from a register that has one bit wrong" with scenarios {
-  with_register(() => {
+  with_register(sample, () => {
     var file = read_file_bytes("reg") else panic("no register")
     file[file.size / 2] ^= 1
     write_file("reg", file)
@@ -604,7 +592,7 @@ fn write_saved(hex: Str) {
 }
 
 test "a register that an earlier version saved still reads the same" with scenarios {
-  with_register(() => {
+  with_register(sample, () => {
     write_saved(saved_register)
     expect run_command("dump saved") == CommandResult { stdout: sample_holdings }
     expect run_command("who saved Cell 2").stdout.starts_with("4 copies, minimum 3\n")
@@ -614,14 +602,14 @@ test "a register that an earlier version saved still reads the same" with scenar
 }
 
 test "a build without exceptions saves the same bytes as before there were any" with scenarios {
-  with_register(() => {
+  with_register(sample, () => {
     write_saved(saved_register)
     expect read_file_bytes("reg") == read_file_bytes("saved")
 
     write_file("excepted", "Cell\t*\t0\n")
     for option in ["--exceptions excepted", ""] {
       expect run_command("build held --minimum 2 --promises promised {option} -o reg")
-        == if option.is_empty() { CommandResult {} } else { lowering(4, 1) }
+        == if option.is_empty() { CommandResult {} } else { said([lowered(4, 1)]) }
       expect (read_file_bytes("reg") == read_file_bytes("saved")) == option.is_empty()
     }
   })
@@ -642,7 +630,7 @@ const saved_with_records = """
   """
 
 test "records that an earlier version saved still read the same" with scenarios {
-  with_register(() => {
+  with_register(sample, () => {
     write_saved(saved_with_records)
     expect run_command("withdrawals saved --pending")
       == CommandResult { stdout: "Cell\t1\tYale\nCell\t2\tMIT\nCell\t10\tDuke\n" }
@@ -658,7 +646,7 @@ const saved_empty = """
   """
 
 test "a register that an earlier version saved accepts withdrawals" with scenarios {
-  with_register(() => {
+  with_register(sample, () => {
     write_saved(saved_register)
     expect run_command("withdrawals saved") == CommandResult {}
     expect run_command("withdraw saved -", input: "Cell\t2\tRice\n")
@@ -668,18 +656,16 @@ test "a register that an earlier version saved accepts withdrawals" with scenari
 }
 
 test "an empty register still answers" with scenarios {
-  with_register(() => {
+  with_register(sample, () => {
     write_saved(saved_empty)
     for command in ["dump saved", "gaps saved", "check saved -"] {
       expect run_command(command) == CommandResult {}
     }
 
     expect run_command("who saved Cell 1")
-      == CommandResult { exit_code: 1, stderr: "lastcopies: the register has no title \"Cell\"\n" }
-    expect run_command("gaps saved --library Yale") == CommandResult {
-      exit_code: 1,
-      stderr: "lastcopies: the register has no library \"Yale\"\n",
-    }
+      == said(["the register has no title \"Cell\""], exit_code: 1)
+    expect run_command("gaps saved --library Yale")
+      == said(["the register has no library \"Yale\""], exit_code: 1)
 
     expect run_command("check saved -", input: "Cell\t1\tYale\n") == CommandResult {
       exit_code: 1,
@@ -699,7 +685,7 @@ const saved_with_number = """
   """
 
 test "a register with a library of digits still answers" with scenarios {
-  with_register(() => {
+  with_register(sample, () => {
     write_saved(saved_with_number)
     expect run_command("who saved Cell 2")
       == CommandResult { stdout: "2 copies, minimum 1\n3\nDuke\n" }
@@ -724,7 +710,7 @@ const saved_with_marks = """
 
 test "a register with two kinds of quotation mark in one name still answers" with scenarios {
   (double, single, primed) = ("Zeitschrift «Merkur»", "Zeitschrift ‹Merkur›", "Gor\u{2b9}kii")
-  with_register(() => {
+  with_register(sample, () => {
     write_saved(saved_with_marks)
     expect run_command("dump saved")
       == CommandResult { stdout: "{double}\t1\tGor'kii,{primed}\n{single}\t2\tDuke,{primed}\n" }
@@ -738,7 +724,7 @@ test "a register with two kinds of quotation mark in one name still answers" wit
 }
 
 test "whatever fails during a build, the register is the old one or the new one" with scenarios {
-  with_register(() => {
+  with_register(sample, () => {
     write_file("more", "Mind\t1\tRice\n")
     check_all_or_nothing("build held more --minimum 1 -o reg", reads: ["dump reg"])
   })
@@ -754,7 +740,7 @@ test "two commands at once act as if one ran after the other" (
   first: Concurrent,
   second: Concurrent,
 ) with scenarios {
-  with_register(() => {
+  with_register(sample, () => {
     write_file("one", "Mind\t1\tRice\n")
     write_file("two", "Mind\t2\tYale\n")
     check_concurrent(first.arguments, second.arguments)

@@ -4,21 +4,19 @@ import server/scenarios {
   CommandResult, check_all_or_nothing, check_concurrent, power_loss, read_file_bytes, run_command,
   set_disk_fault, start_command, wait, write_file,
 }
+import ./commands { Setup, expect_refusal, lowered, refused, said, shortfall, with_register }
 import ./main
 
 const held = "Cell\t1\tBrown,Duke,Yale\nCell\t2\tBrown,Duke,MIT,Yale\nCell\t10\tBrown,Duke,Yale\n"
 const options = "--minimum 2 --promises p -o r"
 
-// Runs a test's commands on a machine where `r` is a register with no records.
-fn with_register(scene: fn()) {
-  files = [("held", held.bytes), ("p", "Cell\t2\t3\n".bytes)]
-  scenarios.run(main.main, autostart: false, files: files, () => {
-    expect run_command("build held {options}") == CommandResult {}
-    scene()
-  })
+// `r` is a register with no records.
+const setup = Setup {
+  files: [("held", held), ("p", "Cell\t2\t3\n")],
+  build: "build held {options}",
 }
 
-// The same, once Yale has withdrawn volume 1, MIT volume 2 and Duke volume 10.
+// Runs a test's commands once Yale has withdrawn volume 1, MIT volume 2 and Duke volume 10.
 fn with_records(scene: fn()) {
   verdicts = """
     Cell\t10\tDuke\tapproved
@@ -29,20 +27,12 @@ fn with_records(scene: fn()) {
 
     """
 
-  with_register(() => {
+  with_register(setup, () => {
     asked = "Cell\t10\tDuke\nCell\t2\tMIT\nCell\t2\tYale\nCell\t1\tYale\nCell\t1\tYale\n"
     expect run_command("withdraw r -", input: asked)
       == CommandResult { exit_code: 1, stdout: verdicts }
     scene()
   })
-}
-
-// Expects a command to exit with 2 and these messages, and to leave the register as it was.
-fn expect_refusal(command: Str, messages: [Str], input: Str = "") {
-  before = read_file_bytes("r")
-  stderr = messages.map(message => "lastcopies: {message}\n").join("")
-  expect run_command(command, input: input) == CommandResult { exit_code: 2, stderr }
-  expect read_file_bytes("r") == before
 }
 
 test "a later run can't have a spare copy that was given away" with scenarios {
@@ -87,10 +77,8 @@ test "withdrawals lists the records in order, or one library's" with scenarios {
     expect run_command("withdrawals r --pending --library ' MIT '")
       == CommandResult { stdout: "Cell\t2\tMIT\n" }
     expect run_command("withdrawals r --library Brown") == CommandResult {}
-    expect run_command("withdrawals r --library Rice") == CommandResult {
-      exit_code: 1,
-      stderr: "lastcopies: the register has no library \"Rice\"\n",
-    }
+    expect run_command("withdrawals r --library Rice")
+      == said(["the register has no library \"Rice\""], exit_code: 1)
   })
 }
 
@@ -139,7 +127,7 @@ test "whatever fails during a build, the records are kept" with scenarios {
 test "nothing is approved if a line can't be read, or the register can't be changed"
     with scenarios {
   line = "Cell\t1\tYale\n"
-  with_register(() => {
+  with_register(setup, () => {
     expect_refusal(
       "withdraw r -",
       ["standard input:2: a request is for one library"],
@@ -157,7 +145,7 @@ test "nothing is approved if a line can't be read, or the register can't be chan
 }
 
 test "a run that's waiting for its requests holds nobody up" with scenarios {
-  with_register(() => {
+  with_register(setup, () => {
     slow = start_command("withdraw r -")
     slow.type_text("Cell\t1\tYale\n")
     wait(1s)
@@ -169,13 +157,13 @@ test "a run that's waiting for its requests holds nobody up" with scenarios {
 }
 
 test "whatever fails, all of a run's approvals are recorded or none is" with scenarios {
-  with_register(() => {
+  with_register(setup, () => {
     check_all_or_nothing("withdraw r -", input: "Cell\t1\tYale\nCell\t2\tMIT\n", reads: ["dump r"])
   })
 }
 
 test "two runs at once can't both have the one spare copy" with scenarios {
-  with_register(() => {
+  with_register(setup, () => {
     file_details.make_symlink("r", "link")
     write_file("one", "Cell\t1\tYale\nCell\t2\tMIT\n")
     write_file("two", "Cell\t1\tDuke\nCell\t10\tDuke\n")
@@ -257,15 +245,10 @@ test "a member may lose its last copy, and a done record needs neither of its na
   })
 }
 
-fn warning(minimum: Int, request: Str) -> Text {
-  "lastcopies: below its minimum of {minimum}, with this withdrawal pending:\t{request}\n"
-}
-
 test "a build names a pending record whose volume has lost another copy" with scenarios {
   with_records(() => {
     write_file("later", "Cell\t1\tBrown,Duke\nCell\t2\tBrown,Duke,MIT,Yale\nCell\t10\tDuke,Yale\n")
-    expect run_command("build later {options}")
-      == CommandResult { stderr: warning(2, "Cell\t10\tDuke") }
+    expect run_command("build later {options}") == said([shortfall(2, "Cell\t10\tDuke")])
     expect run_command("withdrawals r --pending").stdout == "Cell\t2\tMIT\nCell\t10\tDuke\n"
 
     asked = "Cell\t10\tDuke\nCell\t1\tYale\nCell\t1\tYale\nCell\t2\tBrown\n"
@@ -286,12 +269,11 @@ test "a build names a pending record whose volume has lost another copy" with sc
 
 test "a raised minimum names each pending record of its volumes, and no done one" with scenarios {
   with_records(() => {
-    expect run_command("build held --minimum 1 -o r")
-      == CommandResult { stderr: "lastcopies: minimums lowered: 3, first \"Cell\" 1\n" }
+    expect run_command("build held --minimum 1 -o r") == said([lowered(3, 1)])
     expect run_command("withdraw r -", input: "Cell\t2\tYale\nCell\t2\tBrown\n").exit_code == 0
     write_file("later", held.replace("MIT,Yale", "MIT"))
     expect run_command("build later {options}")
-      == CommandResult { stderr: warning(3, "Cell\t2\tBrown") + warning(3, "Cell\t2\tMIT") }
+      == said([shortfall(3, "Cell\t2\tBrown"), shortfall(3, "Cell\t2\tMIT")])
   })
 }
 
@@ -328,7 +310,7 @@ test "a full disk leaves the register as it was, with no verdict printed" with s
 
 test "through crashes and races, each printed approval is saved and each minimum kept"
     with scenarios {
-  with_register(() => {
+  with_register(setup, () => {
     libraries = ["Brown", "Duke", "Yale"]
     for name in libraries { write_file(name, "Cell\t1\t{name}\nCell\t2\t{name}\n") }
 
@@ -356,12 +338,10 @@ test "through crashes and races, each printed approval is saved and each minimum
 
 test "a run says so if the disk fails once its records are in place" with scenarios {
   (good_syncs, ending) = each((0, ""), (1, ", and the register may have changed"))
-  with_register(() => {
+  with_register(setup, () => {
     set_disk_fault(:error_after(good_syncs))
-    expect run_command("withdraw r -", input: all_records) == CommandResult {
-      exit_code: 2,
-      stderr: "lastcopies: r: the system reported an error{ending}\n",
-    }
+    expect run_command("withdraw r -", input: all_records)
+      == refused("r: the system reported an error{ending}")
 
     set_disk_fault(:ok)
     expect run_command("withdrawals r").stdout == if good_syncs == 0 { "" } else { all_records }

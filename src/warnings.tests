@@ -3,6 +3,7 @@ import server/scenarios {
   CommandResult, main_host, read_file_bytes, remove_file, run_command, set_disk_fault,
   start_command, wait, write_file,
 }
+import ./commands { Setup, lowered, refused, said, shortfall, with_register }
 import ./main
 
 const held = """
@@ -16,22 +17,15 @@ const held = """
 
 const build = "build held --minimum 2 -o r"
 
-// Runs a test's commands on a machine where `r` has a minimum of 3 for Cell 2, 10 and 11.
-fn with_register(scene: fn()) {
-  files = [("held", held.bytes), ("p", "Cell\t2-20\t3\n".bytes)]
-  scenarios.run(main.main, autostart: false, files: files, () => {
-    expect run_command("{build} --promises p") == CommandResult {}
-    scene()
-  })
-}
-
-fn said(messages: [Text], exit_code: Int = 0) -> CommandResult {
-  CommandResult { exit_code, stderr: messages.map(message => "lastcopies: {message}\n").join("") }
+// `r` has a minimum of 3 for Cell 2, 10 and 11.
+const setup = Setup {
+  files: [("held", held), ("p", "Cell\t2-20\t3\n")],
+  build: "{build} --promises p",
 }
 
 test "a build that forgets the promises says how many minimums it has lowered" with scenarios {
-  with_register(() => {
-    expect run_command(build) == said(["minimums lowered: 3, first \"Cell\" 2"])
+  with_register(setup, () => {
+    expect run_command(build) == said([lowered(3, 2)])
     expect run_command("who r Cell 2").stdout == "3 copies, minimum 2\nBrown\nDuke\nYale\n"
     expect run_command(build) == CommandResult {}
   })
@@ -39,7 +33,7 @@ test "a build that forgets the promises says how many minimums it has lowered" w
 
 test "a build compares with the register that it replaces, and not the one it began with"
     with scenarios {
-  with_register(() => {
+  with_register(setup, () => {
     slow = start_command("build - --minimum 3 -o r")
     slow.type_text(held)
     wait(1s)
@@ -51,7 +45,7 @@ test "a build compares with the register that it replaces, and not the one it be
 }
 
 test "if several builds at once have the same lower minimum, just one warns" with scenarios {
-  with_register(() => simulate(only: [], () => {
+  with_register(setup, () => simulate(only: [], () => {
     runs = List.filled_by(3, _ => start_command(build))
     for process in runs { expect process.wait_for_exit(10m) == 0 }
     expect runs.map(process => process.stderr()).join("")
@@ -62,12 +56,11 @@ test "if several builds at once have the same lower minimum, just one warns" wit
 fn uncovering(place: Str) -> Text { "{place}: covers no listed volume" }
 
 test "a promise or an exception that covers no listed volume is named" with scenarios {
-  with_register(() => {
+  with_register(setup, () => {
     write_file("p", "Cell\t2-20\t3\nCell\t1974-1980\t3\n")
     write_file("e", "Cell\t2\t1\n\nCell\t3-9\t1\nNature\t*\t4\n")
     expect run_command("{build} --promises p") == said([uncovering("p:2")])
-    expect run_command("{build} --exceptions e")
-      == said([uncovering("e:3"), "minimums lowered: 3, first \"Cell\" 2"])
+    expect run_command("{build} --exceptions e") == said([uncovering("e:3"), lowered(3, 2)])
     expect run_command("who r Cell 2").stdout == "3 copies, minimum 1\nBrown\nDuke\nYale\n"
     expect run_command("{build} --exceptions e --promises p")
       == said([uncovering("p:2"), uncovering("e:3")])
@@ -76,7 +69,7 @@ test "a promise or an exception that covers no listed volume is named" with scen
 }
 
 test "a file's name can't make a warning pass for a request" with scenarios {
-  with_register(() => {
+  with_register(setup, () => {
     write_file("p\tCell\t1\tYale\n", "Cell\t*\t3\nCell\t99\t3\n")
     expect run_command("{build} --promises 'p\tCell\t1\tYale\n'")
       == said([uncovering(`p\u{9}Cell\u{9}1\u{9}Yale\x0a:2`)])
@@ -88,12 +81,12 @@ const risky_build = "build held --minimum 2 --promises risky -o r"
 
 const its_warnings: List<Text> = [
   "risky:2: covers no listed volume",
-  "minimums lowered: 3, first \"Cell\" 2",
-  "below its minimum of 3, with this withdrawal pending:\tCell\t1\tYale",
+  lowered(3, 2),
+  shortfall(3, "Cell\t1\tYale"),
 ]
 
 fn with_risks(scene: fn()) {
-  with_register(() => {
+  with_register(setup, () => {
     expect run_command("withdraw r -", input: "Cell\t1\tYale\n").exit_code == 0
     write_file("risky", "Cell\t1\t3\nCell\t12-20\t3\n")
     scene()
@@ -108,18 +101,15 @@ test "a refused build prints no warning" with scenarios {
   with_risks(() => {
     write_file("e", "Mind\t1\t1\n")
     expect run_command("{risky_build} --exceptions e")
-      == said(["e:1: the holdings have no title \"Mind\""], exit_code: 2)
+      == refused("e:1: the holdings have no title \"Mind\"")
 
     write_file("held", "{held}Cell\t1\tDUKE\n")
-    expect run_command(risky_build) == said(
-      ["held:6: \"DUKE\" and \"Duke\" look like one library, so spell them alike"],
-      exit_code: 2,
-    )
+    expect run_command(risky_build)
+      == refused("held:6: \"DUKE\" and \"Duke\" look like one library, so spell them alike")
 
     write_file("held", held.replace("Yale", "Rice"))
     advice = "so correct the name or cancel its pending withdrawals"
-    expect run_command(risky_build)
-      == said(["the holdings have no library \"Yale\", {advice}"], exit_code: 2)
+    expect run_command(risky_build) == refused("the holdings have no library \"Yale\", {advice}")
   })
 }
 
@@ -129,7 +119,7 @@ const may_have_changed = ", and the register may have changed"
 test "a build says so if the disk fails once its register is in place, and warns" with scenarios {
   with_risks(() => {
     set_disk_fault(:error_after(0))
-    expect run_command(risky_build) == said([disk_error], exit_code: 2)
+    expect run_command(risky_build) == refused(disk_error)
     set_disk_fault(:ok)
     expect run_command("who r Cell 2").stdout.starts_with("3 copies, minimum 3\n")
 
@@ -279,7 +269,7 @@ fn minimums() -> Map<Text, Int> {
 }
 
 // The warning that's owed for a change from these minimums to those, if any is.
-fn lowered(before: Map<Text, Int>, after: Map<Text, Int>) -> List<Text> {
+fn owed_warning(before: Map<Text, Int>, after: Map<Text, Int>) -> List<Text> {
   volumes = after.keys().filter(volume => before.get(volume) is some(was) and after[volume] < was)
   first = volumes.first() else return []
   ["minimums lowered: {volumes.size}, first {first}"]
@@ -293,7 +283,7 @@ test "a build tells of just the minimums that it has lowered, for whatever reaso
     for each in builds {
       built = each.run()
       after = minimums()
-      expect built == said(each.uncovering() + lowered(before, after))
+      expect built == said(each.uncovering() + owed_warning(before, after))
       before = after
     }
   })

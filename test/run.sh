@@ -2,6 +2,16 @@
 # Tries the built program, $PROGRAM, on real files and pipes. It runs in an empty folder.
 set -eu
 
+# Runs a build that has to be refused with this message.
+refused() {
+  expected=$1
+  shift
+  code=0
+  "$PROGRAM" build "$@" 2> message || code=$?
+  test "$code" = 2
+  grep -q "$expected" message
+}
+
 printf 'Cell\t1\tBrown,Yale\nCell\t3\tYale\n' > held
 "$PROGRAM" build held --minimum 1 --out first.lcr
 "$PROGRAM" dump first.lcr | diff held -
@@ -14,30 +24,12 @@ cmp first.lcr second.lcr
 "$PROGRAM" build - --minimum 1 --out second.lcr < held
 cmp first.lcr second.lcr
 cp held only-copy
-code=0
-"$PROGRAM" build - --minimum 1 --out only-copy < only-copy 2> message || code=$?
-test "$code" = 2
-grep -q 'standard input: the register would overwrite this input' message
+refused 'standard input: the register would overwrite this input' - --minimum 1 --out only-copy < only-copy
 cmp held only-copy
 
-# Nor can they be redirected from the file of promises.
+# Nor can they be redirected from the file of promises, or of exceptions.
 printf 'Cell\t1\t2\n' > promised
-code=0
-"$PROGRAM" build held - --minimum 1 --promises promised --out second.lcr < promised 2> message || code=$?
-test "$code" = 2
-grep -q "standard input: the promises can't be holdings too" message
-
-# Runs a build that has to be refused with this message.
-refused() {
-  expected=$1
-  shift
-  code=0
-  "$PROGRAM" build "$@" 2> message || code=$?
-  test "$code" = 2
-  grep -q "$expected" message
-}
-
-# Holdings can't be redirected from the file of exceptions either.
+refused "standard input: the promises can't be holdings too" held - --minimum 1 --promises promised --out second.lcr < promised
 refused "standard input: the exceptions can't be holdings too" held - --minimum 1 --exceptions promised --out second.lcr < promised
 
 # Holdings aren't replaced when they come through a pipe, or when a descriptor leads to them.
