@@ -98,7 +98,7 @@ test "the commands agree with the model" (
   depth: Small,
   first_asked: List<Copy>,
 ) with scenarios {
-  // A promise or an exception for an unknown title is refused, which main.tests covers.
+  // A promise or an exception for an unknown title is refused, which other tests cover.
   pledges = any_pledges.filter(pledge => copies.any(each => each.title == pledge.title))
   exceptions = any_exceptions.filter(pledge => copies.any(each => each.title == pledge.title))
 

@@ -214,7 +214,7 @@ test "untidy files give exactly the model's output" (
   first_asks: List<Ask>,
   library: Owner,
 ) with scenarios {
-  // A promise or an exception for an unknown title is refused, which main.tests covers.
+  // A promise or an exception for an unknown title is refused, which other tests cover.
   pledges = any_pledges.filter(pledge => listings.any(each => each.title == pledge.title))
   exceptions = any_exceptions.filter(pledge => listings.any(each => each.title == pledge.title))
   model = Consortium { listings, pledges, exceptions, everywhere }
