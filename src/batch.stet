@@ -7,7 +7,7 @@ import ./owners { Library, is_rising }
 import ./records { Record, Span, is_in }
 import ./register { Register }
 import ./requests { Ask, Outcome }
-import ./withdrawals { Decision, Request, Stock }
+import ./verdicts { Decision, Request, Stock }
 
 // Each request is looked up, and then they're all decided together.
 type Lookup = known | recorded | unknown_volume | unknown_library
@@ -290,7 +290,7 @@ fn Stocks.position_of(
 fn Batch.outcomes(self) -> List<Outcome> {
   claim are_fair(@stored, @asks, result), are_safe(@stored, @asks, result)
 
-  decisions = withdrawals.decide(@stocks.list, @requests)
+  decisions = verdicts.decide(@stocks.list, @requests)
   outcomes = List.filled_by(@lookups.size, at => @outcome_of(at, decisions[at]))
   prove every at, outcome in outcomes { fair_outcome(@stored, @asks, outcomes, at) == outcome } by {
     outcome_is_fair(self, decisions, outcomes, at)
@@ -316,7 +316,7 @@ fn Batch.outcome_of(self, at: Size, decision: Decision) -> Outcome {
     (:unknown_library, _) => :unknown_library
     (:known, :approved) => :approved
     (:known, :not_held) => :not_held
-    (:known, :already_withdrawn) => :approved_earlier
+    (:known, :approved_earlier) => :approved_earlier
     (:known, :needed) => :needed(@stocks.list[decision.request.volume].minimum)
   }
 }

@@ -1,4 +1,5 @@
-// What the three kinds of input file have in common. Each line has three fields between tabs.
+// Reads the names and numbers in the input files. A line of holdings, promises, exceptions or
+// requests has three fields between tabs, and a line of the list of members is one name.
 
 must not panic
 

@@ -82,7 +82,7 @@ fn build_register(held_files: [cli.FileOrDash], options: BuildOptions) -> u8 {
   }
 
   claim before build.build(_, promises, depth_limit) {
-    promises.everywhere == options.minimum and depth_limit == options.depth
+    promises.general_minimum == options.minimum and depth_limit == options.depth
   }
 
   // Only a file of exceptions gives a volume one.
@@ -116,7 +116,7 @@ fn build_register(held_files: [cli.FileOrDash], options: BuildOptions) -> u8 {
 
   var promised = Promises.new(options.minimum), warnings = List<Text>()
   if options.promises is some(file) {
-    warnings.append(inputs.read_minimums(file, line => promised.add_line(line, held.titles)))
+    warnings.append(inputs.read_minimums(file, line => promised.add_promise(line, held.titles)))
   }
 
   if options.exceptions is some(file) {

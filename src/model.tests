@@ -18,7 +18,7 @@ fn owners_of(copies: [Copy], title: Journal, volume: Small) -> List<Owner> {
   Owner.all.filter(owner => copies.has(Copy { title, volume, owner }))
 }
 
-data Rules { everywhere: Small, pledges: List<Pledge>, exceptions: List<Pledge> }
+data Rules { general_minimum: Small, pledges: List<Pledge>, exceptions: List<Pledge> }
 
 fn highest(pledges: [Pledge], title: Journal, volume: Int) -> Small? {
   pledges
@@ -28,7 +28,10 @@ fn highest(pledges: [Pledge], title: Journal, volume: Int) -> Small? {
 }
 
 fn Rules.minimum(self, title: Journal, volume: Int) -> Int {
-  max(highest(@exceptions, title, volume) else @everywhere, highest(@pledges, title, volume) else 0)
+  max(
+    highest(@exceptions, title, volume) else @general_minimum,
+    highest(@pledges, title, volume) else 0,
+  )
 }
 
 // Writes a file, and returns the option for it. An empty one would be refused, so it's left out.
@@ -94,7 +97,7 @@ test "the commands agree with the model" (
   copies: List<Copy>,
   any_pledges: List<Pledge>,
   any_exceptions: List<Pledge>,
-  everywhere: Small,
+  general_minimum: Small,
   depth: Small,
   first_asked: List<Copy>,
 ) with scenarios {
@@ -107,7 +110,7 @@ test "the commands agree with the model" (
   scenarios.run(main.main, autostart: false, () => {
     write_file("held", lines_of(copies))
     options = "{given("promises", pledges)} {given("exceptions", exceptions)}"
-    built = run_command("build held {options} --minimum {everywhere} --depth {depth} -o reg")
+    built = run_command("build held {options} --minimum {general_minimum} --depth {depth} -o reg")
     if copies.is_empty() {
       expect built
         == CommandResult { exit_code: 2, stderr: "lastcopies: held: this input is empty\n" }
@@ -125,7 +128,7 @@ test "the commands agree with the model" (
     }
 
     checked = run_command("check reg -", input: lines_of(asked))
-    approvals = expected_approvals(copies, Rules { everywhere, pledges, exceptions }, asked)
+    approvals = expected_approvals(copies, Rules { general_minimum, pledges, exceptions }, asked)
     expect checked.stdout.lines().map(line => line.ends_with("\tapproved")) == approvals
     expect checked.exit_code == if approvals.has(false) { 1 } else { 0 }
   })

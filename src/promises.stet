@@ -12,13 +12,13 @@ pub data Promise { first: VolumeNumber, last: VolumeNumber, minimum: u32 }
 
 // The maps' keys are positions in the holdings' titles.
 pub type Promises {
-  pub readonly everywhere: u32,  // The minimum for every volume that no exception covers.
-  by_title: Map<Int, List<Promise>>,
+  pub readonly general_minimum: u32,  // The minimum for every volume that no exception covers.
+  promised: Map<Int, List<Promise>>,
   exceptions: Map<Int, List<Promise>>,
 }
 
 // The promises that have been made for the title at this position.
-pub spec fn Promises.made_for(self, title: Int) -> [Promise] { @by_title.get(title) else [] }
+pub spec fn Promises.made_for(self, title: Int) -> [Promise] { @promised.get(title) else [] }
 
 pub spec fn Promises.exceptions_for(self, title: Int) -> [Promise] {
   @exceptions.get(title) else []
@@ -31,10 +31,10 @@ pub spec fn Promises.is_minimum(self, title: Int, number: Int, copies: Int) -> B
   is_general = not is_covered(excepted, number)
   are_kept(promised, number, copies)
     and are_kept(excepted, number, copies)
-    and (not is_general or copies >= @everywhere)
+    and (not is_general or copies >= @general_minimum)
     and (is_asked(promised, number, copies)
       or is_asked(excepted, number, copies)
-      or is_general and copies == @everywhere)
+      or is_general and copies == @general_minimum)
 }
 
 spec fn is_covered(promises: [Promise], number: Int) -> Bool {
@@ -55,26 +55,26 @@ spec fn is_asked(promises: [Promise], number: Int, copies: Int) -> Bool {
 
 spec fn covers(promise: Promise, number: Int) -> Bool { promise.first <= number <= promise.last }
 
-pub fn Promises.new(everywhere: u32) -> Promises {
-  claim result.everywhere == everywhere
+pub fn Promises.new(general_minimum: u32) -> Promises {
+  claim result.general_minimum == general_minimum
   claim every title: Int {
     result.made_for(title).is_empty() and result.exceptions_for(title).is_empty()
   }
 
-  Promises { everywhere, by_title: Map(), exceptions: Map() }
+  Promises { general_minimum, promised: Map(), exceptions: Map() }
 }
 
 // This and `add_exception` return whether the line covers a listed volume. It's kept either way.
-pub fn Promises.add_line(edit self, line: [u8], titles: [Title]) -> Bool {
-  claim @everywhere == old @everywhere, identical(@exceptions, old @exceptions)
-  claim if succeeds { is_added(line, titles, old @by_title, @by_title) }
+pub fn Promises.add_promise(edit self, line: [u8], titles: [Title]) -> Bool {
+  claim @general_minimum == old @general_minimum, identical(@exceptions, old @exceptions)
+  claim if succeeds { is_added(line, titles, old @promised, @promised) }
   claim if succeeds and are_listed_in_order(titles) { result == covers_any(line, titles) }
 
-  add(edit @by_title, line, titles)
+  add(edit @promised, line, titles)
 }
 
 pub fn Promises.add_exception(edit self, line: [u8], titles: [Title]) -> Bool {
-  claim @everywhere == old @everywhere, identical(@by_title, old @by_title)
+  claim @general_minimum == old @general_minimum, identical(@promised, old @promised)
   claim if succeeds { is_added(line, titles, old @exceptions, @exceptions) }
   claim if succeeds and are_listed_in_order(titles) { result == covers_any(line, titles) }
 
@@ -159,26 +159,26 @@ pub fn Promises.minimums(self, titles: [Title], index: Size) -> List<u32> {
 
   // Only an exception for that very volume takes it below the general minimum.
   claim every i, volume in titles[index].volumes {
-    result[i] >= @everywhere or any exception in @exceptions_for(index) {
-      exception.first <= volume.number <= exception.last and exception.minimum < @everywhere
+    result[i] >= @general_minimum or any exception in @exceptions_for(index) {
+      exception.first <= volume.number <= exception.last and exception.minimum < @general_minimum
     }
   }
 
   // A volume that no exception covers gets the general minimum, unless a promise raises it.
   claim every i, volume in titles[index].volumes {
     is_covered(@exceptions_for(index), volume.number)
-      or result[i] == @everywhere
-      or result[i] > @everywhere and is_asked(@made_for(index), volume.number, result[i])
+      or result[i] == @general_minimum
+      or result[i] > @general_minimum and is_asked(@made_for(index), volume.number, result[i])
   }
 
   volumes = titles[index].volumes
-  var minimums = List.filled(volumes.size, @everywhere)
+  var minimums = List.filled(volumes.size, @general_minimum)
   if @exceptions.get(index) is some(excepted) {
     waive(edit minimums, volumes, excepted)
     raise(edit minimums, volumes, excepted)
   }
 
-  if @by_title.get(index) is some(promised) { raise(edit minimums, volumes, promised) }
+  if @promised.get(index) is some(promised) { raise(edit minimums, volumes, promised) }
   minimums
 }
 

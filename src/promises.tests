@@ -1,7 +1,7 @@
 import ./holdings
 
 // Returns the minimums for volumes 1, 2, 3 and 7 of Cell, and then for volume 1 of Nature.
-fn minimums_under(everywhere: u32, lines: [Str], exceptions: [Str] = []) -> List<u32> {
+fn minimums_under(general_minimum: u32, lines: [Str], exceptions: [Str] = []) -> List<u32> {
   titles = [
     Title {
       name: "Cell".bytes,
@@ -10,8 +10,8 @@ fn minimums_under(everywhere: u32, lines: [Str], exceptions: [Str] = []) -> List
     Title { name: "Nature".bytes, volumes: [Volume { number: 1, set: 0 }] },
   ]
 
-  var promises = Promises.new(everywhere)
-  for line in lines { _ = promises.add_line(line, titles) }
+  var promises = Promises.new(general_minimum)
+  for line in lines { _ = promises.add_promise(line, titles) }
   for line in exceptions { _ = promises.add_exception(line, titles) }
   promises.minimums(titles, 0) + promises.minimums(titles, 1)
 }

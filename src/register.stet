@@ -23,10 +23,11 @@ import ./records { Record, RecordTable, Span, is_in }
 import ./set_table { SetTable }
 import ./tree { Node }
 import ./volume_table { Entry, VolumeTable }
-import ./withdrawals { Stock }
+import ./verdicts { Stock }
 
-pub const signature = "LASTCOP\u{1}"
+const signature_without_records = "LASTCOP\u{1}"
 const signature_with_records = "LASTCOP\u{2}"
+pub const signature_size = 8
 
 pub data NotARegister {}
 
@@ -137,8 +138,8 @@ pub spec fn Register.is_holder(self, title: Span, entry: Entry, library: Library
 spec fn has_checksum(file: [u8]) -> Bool {
   end = file.size - 4
   file.size <= Size.max_items()
-    and (file.starts_with(signature) or file.starts_with(signature_with_records))
-    and end >= signature.size
+    and (file.starts_with(signature_without_records) or file.starts_with(signature_with_records))
+    and end >= signature_size
     and file.load_le32(end) == crc.crc32c(0, file[..end])
 }
 
@@ -152,8 +153,8 @@ spec data Parts {
 // A file's records, and the bytes between them and the checksum.
 spec fn split(file: [u8]) -> (List<Record>, [u8])? {
   if not has_checksum(file) { return none }
-  body = file[signature.size..file.size - 4]
-  if file.starts_with(signature) { some(([], body)) } else { records.parse(body) }
+  body = file[signature_size..file.size - 4]
+  if file.starts_with(signature_without_records) { some(([], body)) } else { records.parse(body) }
 }
 
 spec fn parse(body: [u8]) -> Parts? {
@@ -176,7 +177,7 @@ pub fn encode(holdings: Holdings, promises: Promises, nodes: [Node], depth_limit
   (libraries, titles) =
     (holdings.libraries.map(name => name[..]), holdings.titles.map(title => title.name[..]))
 
-  var out = copy signature.bytes
+  var out = copy signature_without_records.bytes
   names.put(edit out, libraries)
   names.put(edit out, titles)
   set_table.put(edit out, sets)
@@ -229,7 +230,7 @@ pub fn Register.with_records(self, sorted: [Record]) -> List<u8> {
 
   var out = List<u8>()
   if sorted.is_empty() {
-    out.extend(signature)
+    out.extend(signature_without_records)
   } else {
     out.extend(signature_with_records)
     records.put(edit out, sorted)
@@ -239,7 +240,7 @@ pub fn Register.with_records(self, sorted: [Record]) -> List<u8> {
   out.extend(@listing)
   spec checked = out
   out.put_le32(crc.crc32c(0, out))
-  prove sorted.is_empty() or records.is_between(checked, signature.size, listing_at, sorted)
+  prove sorted.is_empty() or records.is_between(checked, signature_size, listing_at, sorted)
   prove split(out) is some((found, listing)) and found == sorted and listing == @listing
   out
 }
@@ -247,7 +248,7 @@ pub fn Register.with_records(self, sorted: [Record]) -> List<u8> {
 // ## Reading
 
 pub fn has_signature(file: [u8]) -> Bool {
-  file.starts_with(signature) or file.starts_with(signature_with_records)
+  file.starts_with(signature_without_records) or file.starts_with(signature_with_records)
 }
 
 // The checksum catches accidents. A file that was made to pass it gives `Damaged` from whichever
@@ -264,10 +265,11 @@ pub fn open(file: [u8]) -> Register {
 
   if not has_signature(file) { fail NotARegister {} }
   end = file.size - 4
-  if end < signature.size or file.le32(end) != crc.crc32c(0, file[..end]) { fail Damaged {} }
+  if end < signature_size or file.le32(end) != crc.crc32c(0, file[..end]) { fail Damaged {} }
 
-  var input = cursor.new(file[signature.size..end])
-  recorded = if file.starts_with(signature) { records.empty() } else { records.next(edit input) }
+  var input = cursor.new(file[signature_size..end])
+  has_records = file.starts_with(signature_with_records)
+  recorded = if has_records { records.next(edit input) } else { records.empty() }
   (libraries, titles, sets, volumes) = read_listing(input.rest)
   Register { libraries, titles, sets, volumes, records: recorded, listing: input.rest }
 }

@@ -22,7 +22,7 @@ pub fn register_of(lines: [Str], promise_lines: [Str] = []) -> List<u8> {
   held = holdings_of(lines)
   var promised = Promises.new(1)
   for line in promise_lines {
-    _ = promised.add_line(line, held.titles) catch e { panic("a test's promises: {e.reason}") }
+    _ = promised.add_promise(line, held.titles) catch e { panic("a test's promises: {e.reason}") }
   }
 
   build.build(held, promised, 8)

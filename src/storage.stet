@@ -58,7 +58,7 @@ pub fn refuse_to_destroy(out: cli.File) {
   stat = io.stat(out.path()) else return
   if stat.kind is not :file { return }
 
-  var start = List.filled(register.signature.size, u8(0))
+  var start = List.filled(register.signature_size, u8(0))
   size = io.open(out.path()).read_at(0, edit start)
   if size > 0 and not register.has_signature(start[..size]) {
     fail wont_replace(out, Flaw.not_a_register.reason)

@@ -83,7 +83,7 @@ data Consortium {
   listings: List<Listing>,
   pledges: List<Pledge>,
   exceptions: List<Pledge>,
-  everywhere: Small,
+  general_minimum: Small,
 }
 
 // Returns none if the volume isn't listed.
@@ -100,7 +100,7 @@ fn Pledge.applies_to(self, title: Journal, volume: Volume) -> Bool {
 
 fn Consortium.minimum(self, title: Journal, volume: Volume) -> Int {
   own = @exceptions.filter(each => each.applies_to(title, volume))
-  var minimum = Int(own.map(each => each.minimum).max() else @everywhere)
+  var minimum = Int(own.map(each => each.minimum).max() else @general_minimum)
   for pledge in @pledges {
     if pledge.applies_to(title, volume) { minimum = max(minimum, pledge.minimum) }
   }
@@ -210,14 +210,14 @@ test "untidy files give exactly the model's output" (
   listings: Listings,
   any_pledges: List<Pledge>,
   any_exceptions: List<Pledge>,
-  everywhere: Small,
+  general_minimum: Small,
   first_asks: List<Ask>,
   library: Owner,
 ) with scenarios {
   // A promise or an exception for an unknown title is refused, which other tests cover.
   pledges = any_pledges.filter(pledge => listings.any(each => each.title == pledge.title))
   exceptions = any_exceptions.filter(pledge => listings.any(each => each.title == pledge.title))
-  model = Consortium { listings, pledges, exceptions, everywhere }
+  model = Consortium { listings, pledges, exceptions, general_minimum }
   asks = first_asks + listings.flat_map(each => each.owners.map(owner => Ask {
     title: each.title,
     volume: each.volume,
@@ -236,7 +236,7 @@ test "untidy files give exactly the model's output" (
     ]
 
     stderr = model.warnings("promised", pledges) + model.warnings("excepted", exceptions)
-    expect run_command("build {inputs.join(" ")} --minimum {everywhere} -o reg")
+    expect run_command("build {inputs.join(" ")} --minimum {general_minimum} -o reg")
       == CommandResult { stderr }
 
     expect run_command("dump reg") == CommandResult { stdout: model.dump() }

@@ -7,19 +7,19 @@ spec fn is_decided(batch: Batch, decisions: [Decision], outcomes: [Outcome]) -> 
     and every at, decision in decisions {
       decision.request == batch.requests[at]
         and batch.stocks.list.get(decision.request.volume) is some(stock)
-        and decision.verdict == withdrawals.fair_verdict(stock, decision.request, decisions[..at])
+        and decision.verdict == verdicts.fair_verdict(stock, decision.request, decisions[..at])
         and match (batch.lookups[at], outcomes[at]) {
           (:recorded, :recorded) => true
           (:unknown_volume, :unknown_volume) | (:unknown_library, :unknown_library) => true
           (:known, :approved) => decision.verdict is :approved
           (:known, :not_held) => decision.verdict is :not_held
-          (:known, :approved_earlier) => decision.verdict is :already_withdrawn
+          (:known, :approved_earlier) => decision.verdict is :approved_earlier
           (:known, :needed(minimum)) => decision.verdict is :needed and minimum == stock.minimum
           else => false
         }
     }
     and every volume, stock in batch.stocks.list {
-      withdrawals.copies_left(stock, volume, decisions) >= min(stock.minimum, stock.owners.size)
+      verdicts.copies_left(stock, volume, decisions) >= min(stock.minimum, stock.owners.size)
     }
 }
 
@@ -39,7 +39,7 @@ proof fn same_withdrawals(
     batch.stocks.positions.get((index, number)) == volume
   claim every library: Library {
     is_given_up(batch.stored, batch.asks, outcomes, count, title, number, library)
-      == withdrawals.is_withdrawn(volume, library, decisions[..count])
+      == verdicts.is_withdrawn(volume, library, decisions[..count])
   }
 }
 
@@ -74,7 +74,7 @@ proof fn minimum_is_kept(
     if batch.stocks.positions.get((index, number)) is some(volume) {
       same_withdrawals(batch, decisions, outcomes, outcomes.size, title, number, index, volume)
       prove stock == batch.stocks.list[volume]
-      prove withdrawals.copies_left(stock, volume, decisions) == stock.owners.count(
+      prove verdicts.copies_left(stock, volume, decisions) == stock.owners.count(
         owner => not is_given_up(
           batch.stored, batch.asks, outcomes, outcomes.size, title, number, owner,
         )

@@ -12,7 +12,7 @@ test "the one spare copy goes to whoever asks first" {
 test "a refused or repeated request uses up no copy" {
   stocks = [Stock { owners: [1, 2, 3], minimum: 1 }]
   expect verdicts(stocks, [(0, 9), (0, 1), (0, 1), (0, 2), (0, 3), (0, 3)])
-    == [:not_held, :approved, :already_withdrawn, :approved, :needed, :needed]
+    == [:not_held, :approved, :approved_earlier, :approved, :needed, :needed]
 }
 
 test "each volume has its own minimum, which may be zero or already out of reach" {

@@ -1,4 +1,4 @@
-// Decides which proposed withdrawals are safe.
+// Gives each proposed withdrawal its verdict, from its volume's owners and minimum.
 
 import ./owners { Library, is_rising }
 
@@ -10,9 +10,9 @@ pub data Request { volume: Size, library: Library }
 
 pub type Verdict =
   | approved
-  | not_held           // The library isn't one of the owners.
-  | already_withdrawn  // The same request was approved earlier.
-  | needed             // There would be fewer copies than the minimum.
+  | not_held          // The library isn't one of the owners.
+  | approved_earlier  // The same request was approved earlier.
+  | needed            // There would be fewer copies than the minimum.
 
 pub data Decision { request: Request, verdict: Verdict }
 
@@ -57,7 +57,7 @@ pub fn decide(stocks: [Stock], requests: [Request]) -> List<Decision> {
     verdict: Verdict = if not stock.owners.has(request.library) {
       :not_held
     } else if withdrawn.has(request) {
-      :already_withdrawn
+      :approved_earlier
     } else if copies[request.volume] <= stock.minimum {
       :needed
     } else {
@@ -98,7 +98,7 @@ pub spec fn copies_left(stock: Stock, volume: Int, decisions: [Decision]) -> Int
 
 pub spec fn fair_verdict(stock: Stock, request: Request, earlier: [Decision]) -> Verdict {
   if not stock.owners.has(request.library) { return :not_held }
-  if is_withdrawn(request.volume, request.library, earlier) { return :already_withdrawn }
+  if is_withdrawn(request.volume, request.library, earlier) { return :approved_earlier }
   if copies_left(stock, request.volume, earlier) - 1 >= stock.minimum { :approved } else { :needed }
 }
 
