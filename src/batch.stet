@@ -224,8 +224,8 @@ fn Stocks.load(stored: Register, asks: [Ask], titles: [Title]) -> Stocks {
 
   volumes.sort_by_int(volume => volume.0)
   var stocks = Stocks {}
-  for (index, number, recorded) in volumes {
-    _ = stocks.position_of(stored, index, recorded, number)
+  for (index, number, title_records) in volumes {
+    _ = stocks.position_of(stored, index, title_records, number)
   }
 
   stocks
@@ -261,18 +261,18 @@ fn find_title(stored: Register, name: Str) -> Title {
   Title { index: stored.titles.find(name), recorded: stored.records.of_title(name) }
 }
 
-fn has_record(stored: Register, title: Span, ask: Ask) -> Bool {
-  stored.records.has(stored.records.of_volume(title, ask.number), ask.library)
+fn has_record(stored: Register, title_records: Span, ask: Ask) -> Bool {
+  stored.records.has(stored.records.of_volume(title_records, ask.number), ask.library)
 }
 
 fn Stocks.position_of(
   edit self,
   stored: Register,
   title: Size,
-  recorded: Span,
+  title_records: Span,
   number: VolumeNumber,
 ) -> Size? {
-  proved require @are_from(stored), stored.records_of(title) returns span and span == recorded
+  proved require @are_from(stored), stored.records_of(title) returns span and span == title_records
   claim @are_from(stored)
   claim every key, position in old @positions { @positions.get(key) == position }
   claim if succeeds {
@@ -282,7 +282,7 @@ fn Stocks.position_of(
 
   if @positions.get((title, number)) is some(position) { return position }
 
-  @list.push(try stored.stock(title, recorded, number))
+  @list.push(try stored.stock(title, title_records, number))
   @positions[(title, number)] = @list.size - 1
   @list.size - 1
 }

@@ -33,26 +33,26 @@ fn count_copies(listed: [Library], library: Library?) -> u8 {
   if library is some(own) { u8(listed.has(own)) } else { u8(min(listed.size, 255)) }
 }
 
-// Whether a volume of the title with this span counts as held.
-spec fn Finder.counts(self, title: Span, entry: Entry) -> Bool {
+// Whether a volume counts as held.
+spec fn Finder.counts(self, title_records: Span, entry: Entry) -> Bool {
   if @library is some(library) {
-    @stored.is_holder(title, entry, library)
+    @stored.is_holder(title_records, entry, library)
   } else {
-    any library: Library { @stored.is_holder(title, entry, library) }
+    any library: Library { @stored.is_holder(title_records, entry, library) }
   }
 }
 
 // Whether a volume that isn't held has a part of the run on each side. The consortium's run goes
 // from the title's first listed volume to its last, even if nobody has those. A library's run goes
 // from the first volume that it holds to the last.
-pub spec fn Finder.is_missing(self, title: Span, entries: [Entry], number: Int) -> Bool {
-  any entry in entries { @is_in_run(title, entry) and entry.number <= number }
-    and any entry in entries { @is_in_run(title, entry) and entry.number >= number }
-    and not any entry in entries { entry.number == number and @counts(title, entry) }
+pub spec fn Finder.is_missing(self, title_records: Span, entries: [Entry], number: Int) -> Bool {
+  any entry in entries { @is_in_run(title_records, entry) and entry.number <= number }
+    and any entry in entries { @is_in_run(title_records, entry) and entry.number >= number }
+    and not any entry in entries { entry.number == number and @counts(title_records, entry) }
 }
 
-spec fn Finder.is_in_run(self, title: Span, entry: Entry) -> Bool {
-  @library is none or @counts(title, entry)
+spec fn Finder.is_in_run(self, title_records: Span, entry: Entry) -> Bool {
+  @library is none or @counts(title_records, entry)
 }
 
 pub spec fn is_in_gap(gaps: [Gap], number: Int) -> Bool {
@@ -79,36 +79,36 @@ pub fn Finder.gaps(edit self, title: Size) -> List<Gap> {
   claim if succeeds {
     are_apart(result)
       and @stored.volumes.run(title) returns entries
-      and @stored.records_of(title) returns recorded
+      and @stored.records_of(title) returns title_records
       and every number: Int {
-        is_in_gap(result, number) == @is_missing(recorded, entries, number)
+        is_in_gap(result, number) == @is_missing(title_records, entries, number)
       }
   }
 
   // It only fails if the register is damaged.
   claim if @stored.volumes.run(title) returns entries
-      and @stored.records_of(title) returns recorded
-      and every entry in entries { @stored.holders(recorded, entry) succeeds } {
+      and @stored.records_of(title) returns title_records
+      and every entry in entries { @stored.holders(title_records, entry) succeeds } {
     succeeds
   }
 
-  (entries, recorded) = (@stored.volumes.run(title), @stored.records_of(title))
+  (entries, title_records) = (@stored.volumes.run(title), @stored.records_of(title))
   var held = List<VolumeNumber>()
   for at, entry in entries {
     invariant every number: VolumeNumber {
       held.has(number)
-        == any each in entries[..at] { each.number == number and @counts(recorded, each) }
+        == any each in entries[..at] { each.number == number and @counts(title_records, each) }
     }
 
-    if @holds(recorded, entry) { held.push(entry.number) }
+    if @holds(title_records, entry) { held.push(entry.number) }
   }
 
   prove every entry in entries {
-    if @counts(recorded, entry) { held.has(entry.number) }
+    if @counts(title_records, entry) { held.has(entry.number) }
   }
 
   prove every number in held {
-    any entry in entries { entry.number == number and @counts(recorded, entry) }
+    any entry in entries { entry.number == number and @counts(title_records, entry) }
   }
 
   if @library is none {
@@ -122,10 +122,10 @@ pub fn Finder.gaps(edit self, title: Size) -> List<Gap> {
   }
 }
 
-fn Finder.holds(edit self, title: Span, entry: Entry) -> Bool {
+fn Finder.holds(edit self, title_records: Span, entry: Entry) -> Bool {
   claim identical(@stored, old @stored), @library == old @library
-  claim if succeeds { result == @counts(title, entry) }
-  claim if @stored.holders(title, entry) succeeds { succeeds }
+  claim if succeeds { result == @counts(title_records, entry) }
+  claim if @stored.holders(title_records, entry) succeeds { succeeds }
 
   if entry.set >= @copies.size { fail Damaged {} }
   copies = @copies[entry.set] else count_copies(@stored.sets.owners(entry.set), @library)
@@ -133,30 +133,29 @@ fn Finder.holds(edit self, title: Span, entry: Entry) -> Bool {
   if copies == 0 { return false }
 
   // The records only have to be read if there are enough of them to have taken every copy.
-  if copies > @stored.records.of_volume(title, entry.number).size() {
-    proof one_is_left(@stored, @library, title, entry)
+  volume_records = @stored.records.of_volume(title_records, entry.number)
+  if copies > volume_records.size() {
+    proof one_is_left(@stored, @library, title_records, entry)
     return true
   }
 
-  if @library is some(library) {
-    return not @stored.withdrawers(title, entry.number).has(library)
-  }
+  if @library is some(library) { return not @stored.withdrawers(volume_records).has(library) }
 
-  not @stored.holders(title, entry).is_empty()
+  not @stored.holders(title_records, entry).is_empty()
 }
 
-proof fn one_is_left(stored: Register, library: Library?, title: Span, entry: Entry) {
+proof fn one_is_left(stored: Register, library: Library?, title_records: Span, entry: Entry) {
   require known_owners(stored, entry.set) is some(listed)
-    and stored.records.of_volume(title, entry.number) returns volume
+    and stored.records.of_volume(title_records, entry.number) returns volume
     and count_copies(listed, library) > max(volume.size(), 0)
   claim if library is some(own) {
-    stored.is_holder(title, entry, own)
+    stored.is_holder(title_records, entry, own)
   } else {
-    any owner: Library { stored.is_holder(title, entry, owner) }
+    any owner: Library { stored.is_holder(title_records, entry, owner) }
   }
 
   if known_owners(stored, entry.set) is some(listed) and library is none {
-    gone = stored.withdrawn_by(title, entry.number)
+    gone = stored.withdrawn_by(title_records, entry.number)
     if every owner in listed { gone.has(some(owner)) } {
       pigeonhole(listed, owner => some(owner), gone)
     }

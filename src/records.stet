@@ -25,7 +25,8 @@ pub type RecordTable {
   library_places: Column,
 }
 
-// Where one title's records are in the table, or one volume's.
+// Where one title's records are in the table, or one volume's. A parameter says which by its name,
+// `title_records` or `volume_records`.
 pub data Span { start: Size, end: Size }
 
 pub fn Span.size(self) -> Int { @end - @start }
@@ -267,37 +268,45 @@ pub fn RecordTable.of_title(self, title: [u8]) -> Span {
   Span { start, end: columns.search_near(start, @size(), each => @title_at(each) <= title) }
 }
 
-pub inline fn RecordTable.of_volume(self, title: Span, number: VolumeNumber) -> Span {
+// Finds a volume's records among its title's. Those of earlier volumes may be left out of the
+// search.
+pub inline fn RecordTable.of_volume(self, title_records: Span, number: VolumeNumber) -> Span {
   claim every name: List<u8> {
-    if @contents() is some(all) and are_in_order(all) and title.is_title(all, name) {
+    if @contents() is some(all) and are_in_order(all) and title_records.is_title(all, name) {
       succeeds and result.is_volume(all, name, number)
     }
   }
 
-  start = columns.search_near(title.start, title.end, each => @number_at(each) < number)
-  Span { start, end: columns.search_near(start, title.end, each => @number_at(each) <= number) }
+  limit = title_records.end
+  start = columns.search_near(title_records.start, limit, each => @number_at(each) < number)
+  Span { start, end: columns.search_near(start, limit, each => @number_at(each) <= number) }
 }
 
-pub fn RecordTable.has(self, volume: Span, library: [u8]) -> Bool {
+pub fn RecordTable.has(self, volume_records: Span, library: [u8]) -> Bool {
   claim every title: List<u8>, number: VolumeNumber {
-    if @contents() is some(all) and are_in_order(all) and volume.is_volume(all, title, number) {
+    if @contents() is some(all)
+        and are_in_order(all)
+        and volume_records.is_volume(all, title, number) {
       succeeds and result == all.has(Record { title, number, library })
     }
   }
 
-  index = columns.search(volume.start, volume.end, each => @library_at(each) < library)
+  index =
+    columns.search(volume_records.start, volume_records.end, each => @library_at(each) < library)
   prove every title: List<u8>, number: VolumeNumber {
-    if @contents() is some(all) and are_in_order(all) and volume.is_volume(all, title, number) {
+    if @contents() is some(all)
+        and are_in_order(all)
+        and volume_records.is_volume(all, title, number) {
       all.has(Record { title, number, library })
-        == (index < volume.end and all[index].library == library)
+        == (index < volume_records.end and all[index].library == library)
     }
   } by {
     if @contents() is some(all) {
-      only_one_place(all, Record { title, number, library }, volume, index)
+      only_one_place(all, Record { title, number, library }, volume_records, index)
     }
   }
 
-  index < volume.end and @library_at(index) == library
+  index < volume_records.end and @library_at(index) == library
 }
 
 // A record can only be at the first of its volume's places that isn't before its library.

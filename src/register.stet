@@ -115,13 +115,18 @@ pub spec fn Register.has_listing_of(self, other: Register) -> Bool {
   )
 }
 
-// For each of a volume's records, its library, if that's in the register.
-pub spec fn Register.withdrawn_by(self, title: Span, number: VolumeNumber) -> List<Library?> {
-  if @records.of_volume(title, number) returns volume {
-    range_list(volume.start, volume.end).map(index => @library_of_record(index))
-  } else {
-    []
-  }
+// For each of these records, its library, if that's in the register.
+spec fn Register.libraries_of(self, span: Span) -> List<Library?> {
+  range_list(span.start, span.end).map(index => @library_of_record(index))
+}
+
+// The libraries of one volume's records.
+pub spec fn Register.withdrawn_by(
+  self,
+  title_records: Span,
+  number: VolumeNumber,
+) -> List<Library?> {
+  if @records.of_volume(title_records, number) returns span { @libraries_of(span) } else { [] }
 }
 
 // This is only for claims. A damaged record gives none here, but `withdrawers` fails on it.
@@ -130,9 +135,9 @@ fn Register.library_of_record(self, index: Size) -> Library? {
 }
 
 // Whether the holdings list this library for a volume, and it hasn't withdrawn its copy.
-pub spec fn Register.is_holder(self, title: Span, entry: Entry, library: Library) -> Bool {
+pub spec fn Register.is_holder(self, title_records: Span, entry: Entry, library: Library) -> Bool {
   @sets.rows().is_owner(entry.set, library)
-    and not @withdrawn_by(title, entry.number).has(some(library))
+    and not @withdrawn_by(title_records, entry.number).has(some(library))
 }
 
 spec fn has_checksum(file: [u8]) -> Bool {
@@ -300,20 +305,23 @@ pub fn Register.find_library(self, name: [u8]) -> Library? {
   Library.of(try @libraries.find(name)) else fail Damaged {}
 }
 
+// Finds the records of the title at this position. A caller that asks about many of a title's
+// volumes does this once, and passes the result as `title_records`.
 pub fn Register.records_of(self, title: Size) -> Span { @records.of_title(@titles.at(title)) }
 
-// Returns the register's libraries that have withdrawn a volume of the title with this span.
-pub fn Register.withdrawers(self, title: Span, number: VolumeNumber) -> List<Library> {
-  claim if succeeds { @records.of_volume(title, number) succeeds }
+// Returns the register's libraries that have withdrawn the volume with these records.
+pub fn Register.withdrawers(self, volume_records: Span) -> List<Library> {
   claim if succeeds {
     every library: Library {
-      result.has(library) == @withdrawn_by(title, number).has(some(library))
+      result.has(library) == @libraries_of(volume_records).has(some(library))
     }
   }
 
   claim if @libraries.contents() is some(known) and @records.contents() is some(all) {
-    every name: List<u8> {
-      if are_libraries(known) and records.are_in_order(all) and title.is_title(all, name) {
+    every name: List<u8>, number: VolumeNumber {
+      if are_libraries(known)
+          and records.are_in_order(all)
+          and volume_records.is_volume(all, name, number) {
         succeeds and every library: Library {
           result.has(library) == (library < known.size and is_in(all, name, number, known[library]))
         }
@@ -322,19 +330,18 @@ pub fn Register.withdrawers(self, title: Span, number: VolumeNumber) -> List<Lib
   }
 
   var found = List<Library>()
-  volume = @records.of_volume(title, number)
-  for index in volume.start..volume.end {
+  (start, end) = (volume_records.start, volume_records.end)
+  for index in start..end {
     invariant every library: Library {
-      found.has(library) == any i in volume.start..index { @library_of_record(i) == library }
+      found.has(library) == any i in start..index { @library_of_record(i) == library }
     }
 
     invariant if @libraries.contents() is some(known) and @records.contents() is some(all) {
-      if are_libraries(known) and volume.end <= all.size {
+      if are_libraries(known) and end <= all.size {
         every library: Library {
           found.has(library)
-            == (library < known.size and any i in volume.start..index {
-              i < all.size and all[i].library == known[library]
-            })
+            == (library < known.size
+              and any i in start..index { i < all.size and all[i].library == known[library] })
         }
       }
     }
@@ -342,35 +349,38 @@ pub fn Register.withdrawers(self, title: Span, number: VolumeNumber) -> List<Lib
     if @find_library(@records.library_at(index)) is some(library) { found.push(library) }
   }
 
-  spec gone = @withdrawn_by(title, number)
-  prove gone.size == max(volume.size(), 0)
-  prove every i in volume.start..volume.end { gone[i - volume.start] == @library_of_record(i) }
+  spec gone = @libraries_of(volume_records)
+  prove gone.size == max(volume_records.size(), 0)
+  prove every i in start..end { gone[i - start] == @library_of_record(i) }
   found
 }
 
-// Returns the libraries that still hold a volume of the title with this span.
-pub fn Register.holders(self, title: Span, entry: Entry) -> List<Library> {
+// Returns the libraries that still hold a volume.
+pub fn Register.holders(self, title_records: Span, entry: Entry) -> List<Library> {
   claim succeeds
-    == (@withdrawers(title, entry.number) succeeds and @sets.owners(entry.set) succeeds)
+    == (@records.of_volume(title_records, entry.number) returns volume_records
+      and @withdrawers(volume_records) succeeds
+      and @sets.owners(entry.set) succeeds)
   claim if succeeds {
-    is_rising(result)
-      and every library: Library { result.has(library) == @is_holder(title, entry, library) }
+    is_rising(result) and every library: Library {
+      result.has(library) == @is_holder(title_records, entry, library)
+    }
   }
 
-  gone = @withdrawers(title, entry.number)
+  gone = @withdrawers(@records.of_volume(title_records, entry.number))
   var holders = @sets.owners(entry.set)
   if not gone.is_empty() { holders.retain(owner => not gone.has(owner)) }
   holders
 }
 
 // Returns a volume's holders and its minimum, or none if the title has no such volume.
-pub fn Register.stock(self, title: Size, recorded: Span, number: VolumeNumber) -> Stock? {
+pub fn Register.stock(self, title: Size, title_records: Span, number: VolumeNumber) -> Stock? {
   claim never panics
   claim terminates
   claim if succeeds and result is some(stock) { is_rising(stock.owners) }
 
   entry = try @volumes.find(title, number)
-  Stock { owners: @holders(recorded, entry), minimum: entry.minimum }
+  Stock { owners: @holders(title_records, entry), minimum: entry.minimum }
 }
 
 // Returns a volume as the holdings listed it, whatever has been recorded.

@@ -73,12 +73,12 @@ pub fn dump(stored: Register, print: fn([u8]) fails io.Error) {
       line.push('\t')
       line.extend_number(entry.number, 10)
       line.push('\t')
-      own = stored.records.of_volume(rest, entry.number)
-      rest.start = own.end
-      if own.size() == 0 {
+      volume_records = stored.records.of_volume(rest, entry.number)
+      rest.start = volume_records.end
+      if volume_records.size() == 0 {
         line.extend(owner_field)
       } else {
-        put_owners(edit line, listed, stored.withdrawers(own, entry.number), library_names)
+        put_owners(edit line, listed, stored.withdrawers(volume_records), library_names)
       }
 
       line.push('\n')
