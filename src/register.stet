@@ -393,12 +393,14 @@ pub fn Register.listed(self, title: Size, number: VolumeNumber) -> Stock? {
   Stock { owners: @sets.owners(entry.set), minimum: entry.minimum }
 }
 
-// Whether the holdings list a record's copy. If they don't, the record is done.
-pub fn Register.is_pending(self, record: Record) -> Bool {
-  @find_library(record.library) is some(library)
-    and @titles.find(record.title) is some(title)
-    and @listed(title, record.number) is some(stock)
-    and stock.owners.has(library)
+// Whether the holdings list a record's copy. If they don't, the record is done. A caller that has
+// the record's volume from `listed` can pass it, so that its owners aren't rebuilt for each record.
+pub fn Register.is_pending(self, record: Record, volume: read Stock? = none) -> Bool {
+  library = @find_library(record.library) else return false
+  if volume is some(known) { return known.owners.has(library) }
+
+  title = @titles.find(record.title) else return false
+  @listed(title, record.number) is some(found) and found.owners.has(library)
 }
 
 // Looking a volume up by name finds it just if the holdings have it. It then has exactly the owners
