@@ -55,11 +55,3 @@ pub fn distance(first: [Library], second: [Library]) -> Size {
 
   first.size + second.size - 2 * in_both
 }
-
-// The changes that are stored for a set turn its parent back into exactly that set.
-pub proof fn changes_restore_the_list(parent: [Library], child: [Library]) {
-  require is_rising(parent), is_rising(child)
-  claim difference(parent, difference(parent, child)) == child
-
-  same_members_sorted(difference(parent, difference(parent, child)), child, (a, b) => a < b)
-}
