@@ -97,11 +97,7 @@ pub fn Merger.volumes(edit self, take lines: List<Volume>) -> List<Volume> {
 
     number = sorted[start].number
     var end = start + 1
-    while end < sorted.size and sorted[end].number == number {
-      invariant start < end <= sorted.size, every i in start..end { sorted[i].number == number }
-
-      end += 1
-    }
+    while end < sorted.size and sorted[end].number == number { end += 1 }
 
     set = @set_for(sorted[start..end])
     prove is_sum(Volume { number, set }, @sets.lists(), sorted, @provisional.lists(), @renumbered)

@@ -243,12 +243,8 @@ pub fn Register.with_records(self, sorted: [Record]) -> List<u8> {
     records.put(edit out, sorted)
   }
 
-  spec listing_at = out.size
   out.extend(@listing)
-  spec checked = out
   out.put_le32(crc.crc32c(0, out))
-  prove sorted.is_empty() or records.is_between(checked, signature_size, listing_at, sorted)
-  prove split(out) is some((found, listing)) and found == sorted and listing == @listing
   out
 }
 

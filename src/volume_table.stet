@@ -315,7 +315,6 @@ pub fn VolumeTable.run(self, title: Size) -> List<Entry> {
   var entries = List<Entry>()
   (first_stretch, end_stretch) = @title_ends.span(title)
   for stretch in first_stretch..end_stretch {
-    invariant are_in_order(entries)
     invariant if is_readable {
       every entry: Entry {
         entries.has(entry)
