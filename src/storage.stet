@@ -76,6 +76,11 @@ pub fn save_build(out: cli.File, built: [u8], members: Set<List<u8>>?) -> (Endin
     (result.0 is :saved) == (io.update returned _ or io.save returned _)
   }
 
+  // The warnings that come back are those of the file that the update saved.
+  claim if succeeds {
+    io.update never returned _ or (last warnings_for returned lines and result.1 == lines)
+  }
+
   var warnings = List<Text>(), before: Snapshot? = none
   io.update(out.path(), contents => {
     claim if succeeds {
