@@ -41,5 +41,5 @@
 ### Saving and warnings
 - A build refuses an output file that it can't read, and doesn't read a device or a pipe. A file that `-o /dev/stdout` or `-o /dev/fd/N` leads to has to be empty. It's written in place, so a register there could neither wait its turn nor survive a crash.
 - If a save fails, the command prints no verdict, and looks at the register again. If that has changed, even by another run, or if the disk no longer answers, the error ends with `and the register may have changed`. The save isn't undone, since that could lose another run's records. After any other failure or refusal, a build prints no warning.
-- A build warns first of the promises and then the exceptions that cover no listed volume, then of the lowered minimums, and then of the pending records, whether or not an earlier build named them. A tab in a file's name is escaped there.
+- A build warns first of the promises and then the exceptions that cover no listed volume, then of the lowered minimums, and then of the pending records, whether or not an earlier build named them. Each of those last is a message, a tab and the request. A tab in a file's name is escaped.
 - A minimum counts as lowered whatever the reason, and even if nobody holds the volume. A volume that was renumbered, or whose title was respelled, doesn't count.
